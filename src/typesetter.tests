@@ -1,4 +1,5 @@
 // Writes books for the tests, from the words of FORMAT.md.
+import crc
 import cursor
 import leb128
 
@@ -38,4 +39,51 @@ fn command(byte: u8, operand: u64) -> List<u8> {
   var out: List<u8> = [byte]
   leb128.put(edit out, operand)
   out
+}
+
+// Sets each text as a line of Roman 10, with 12 between baselines and 4 between words. An empty
+// text leaves a gap. `/` switches to Italic, `^` to a superscript and `_` to a subscript, until
+// the word ends. `~` is one more unit of space.
+pub fn page_of(lines: [Str]) -> List<u8> {
+  var out = List<u8>()
+  for line in lines {
+    out += down(12) + save
+    for word in line.words() { out += word_of(word) + right(4) }
+    out += restore
+  }
+
+  out
+}
+
+fn word_of(word: Str) -> List<u8> {
+  var out = select(0), drop = 0
+  for letter in word.chars {
+    match letter {
+      '/' => out += select(1)
+      '~' => out += right(1)
+      '^' | '_' => {
+        step = if letter == '^' { -4 } else { 2 }
+        out += select(2) + down(step)
+        drop += step
+      }
+      else => out += set(letter)
+    }
+  }
+
+  out + down(-drop)
+}
+
+pub fn book_of(font_table: [u8], pages: [List<u8>]) -> List<u8> {
+  var out = copy "BOOK\u{1}".bytes
+  cursor.put_length_prefixed(edit out, font_table)
+  leb128.put(edit out, u64(pages.size))
+  for commands in pages { cursor.put_length_prefixed(edit out, commands) }
+  out.put_be32(crc.crc32(0, out))
+  out
+}
+
+// `|` separates pages, and `;` separates lines. An empty text has no pages.
+pub fn book(text: Str) -> List<u8> {
+  pages = if text.is_empty() { List<Str>() } else { text.split('|').list() }
+  book_of(usual_fonts(), pages.map(page => page_of(page.split(';').list())))
 }

@@ -1,0 +1,87 @@
+// Finds the lines and words among a page's marks. The books record neither, so they're told by
+// their spacing. They only explain a change, and never decide which pages have changed.
+import ./fonts { Face }
+import ./page { Glyph, Page }
+
+// `glyphs` go from left to right, and there's at least one.
+pub data Line { baseline: Int, glyphs: List<Glyph> }
+
+// `rise` is how far the letter is above its line's baseline.
+pub data Letter { char: Char, face: Frozen<Face>, rise: Int }
+
+pub data Word { letters: List<Letter> }
+
+// Glyphs that have exactly the same y. `size` is that of the largest.
+data Row { y: Int, size: Int, glyphs: [Glyph] }
+
+// Returns the lines from top to bottom. A mark that was placed twice is in them once.
+pub fn find(page: Page) -> List<Line> {
+  var glyphs = page.sorted_by(glyph => glyph.mark)
+  glyphs.dedup_by(glyph => glyph.mark)
+
+  var lines = List<Line>(), rows = List<Row>()
+  for run in glyphs.chunks_by(glyph => glyph.mark.y) {
+    row = row_of(run)
+    if not rows.is_empty() and not is_on_same_line(main_row(rows), row) {
+      lines.push(line_of(rows))
+      rows.clear()
+    }
+
+    rows.push(row)
+  }
+
+  if not rows.is_empty() { lines.push(line_of(rows)) }
+  lines
+}
+
+fn row_of(glyphs: [Glyph]) -> Row {
+  var size = 0
+  for glyph in glyphs { size = max(size, Int(glyph.mark.face.size)) }
+  Row { y: glyphs[0].mark.y, size, glyphs }
+}
+
+// Superscripts and subscripts are off the baseline by less than their own size.
+fn is_on_same_line(above: Row, below: Row) -> Bool {
+  4 * (below.y - above.y) < 3 * min(above.size, below.size)
+}
+
+// The row that gives a line its baseline.
+fn main_row(rows: [Row]) -> Row {
+  rows.max_by(row => (row.size, row.glyphs.size)) else panic("a line has a row")
+}
+
+fn line_of(rows: [Row]) -> Line {
+  var glyphs = List<Glyph>()
+  for row in rows { glyphs.extend(row.glyphs) }
+  glyphs.sort_by(glyph => glyph.mark.x)
+  Line { baseline: main_row(rows).y, glyphs }
+}
+
+pub fn Line.left(self) -> Int { @glyphs[0].mark.x }
+
+pub fn Line.words(self) -> List<Word> {
+  var words = List<Word>(), right_edge = @left()
+  for glyph in @glyphs {
+    mark = glyph.mark
+    if words.is_empty() or is_word_space(mark.x - right_edge, mark.face) {
+      words.push(Word { letters: [] })
+    }
+
+    letter = Letter { char: mark.letter, face: mark.face, rise: @baseline - mark.y }
+    words[words.size - 1].letters.push(letter)
+    right_edge = max(right_edge, Int(mark.x) + glyph.width)
+  }
+
+  words
+}
+
+// Anything narrower than a sixth of the font's size is kerning.
+fn is_word_space(gap: Int, face: Face) -> Bool { 6 * gap >= face.size }
+
+pub fn Line.text(self) -> Text { @words().map(word => word.text()).join(" ") }
+
+pub fn Word.text(self) -> Text {
+  var text = ""
+  for letter in @letters { text.push_char(letter.char) }
+  text
+}

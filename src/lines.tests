@@ -1,0 +1,48 @@
+import ./fonts as font_table
+import ./page { resolve }
+import ./typesetter { down, font, page_of, put, right, select, usual_fonts }
+
+fn lines_in(commands: [u8]) -> List<Line> {
+  find(resolve(font_table.read_table(usual_fonts() + font(3, "Roman", 36)), commands))
+}
+
+fn texts(commands: [u8]) -> List<Text> { lines_in(commands).map(line => line.text()) }
+
+test "a blank page has no lines" { expect texts(down(12)).is_empty() }
+
+test "a gap of a sixth of the font's size ends a word, and kerning doesn't" {
+  expect texts(page_of(["A~V A~~V", "", "an /italic word"])) == ["AV A V", "an italic word"]
+  expect texts(concat([select(2), "a", right(1), "b"])) == ["a b"]
+}
+
+test "lines are in reading order, whatever order the letters were placed in" {
+  expect texts(concat([select(0), down(24), right(20), "c", down(-12), "b", right(-30), "a"]))
+    == ["a b", "c"]
+}
+
+test "superscripts and subscripts belong to their line" {
+  lines = lines_in(page_of(["a_i", "x^22 + y_j"]))
+  expect lines.map(line => line.text()) == ["ai", "x22 + yj"]
+  expect lines[1].words()[0].letters.map(letter => letter.rise) == [0, 4, 4]
+}
+
+test "a large initial doesn't swallow the line above its baseline" {
+  commands = concat([select(0), right(18), "he", down(12), right(-28), select(3), "T"])
+  expect texts(commands) == ["he", "T"]
+}
+
+test "a letter that's struck twice in one place is read once" {
+  expect texts(concat([select(0), put('a'), "ab"])) == ["ab"]
+}
+
+test "every mark is in exactly one line" (steps: List<(i8, i8, Bool)>) {
+  var commands = List<u8>()
+  for (x, y, is_small) in steps {
+    commands += select(if is_small { 2 } else { 0 }) + right(x) + down(y % 8) + put('a')
+  }
+
+  var marks =
+    resolve(font_table.read_table(usual_fonts()), commands).map(glyph => glyph.mark).sorted()
+  marks.dedup()
+  expect lines_in(commands).flat_map(line => line.glyphs.map(glyph => glyph.mark)).sorted() == marks
+}
