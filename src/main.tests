@@ -39,3 +39,42 @@ test "a file that's missing or isn't a sound book is refused, with the reason" w
       == refusal(1, "command: page 2, byte 2: the font table has no such font")
   })
 }
+
+fn with_editions(before: Str, after: Str, scene: fn()) {
+  with_files([("old", book(before)), ("new", book(after))], scene)
+}
+
+test "editions that look the same need nothing" with scenarios {
+  with_editions("a|b", "a|b", () => {
+    expect run_command("compare old new")
+      == CommandResult { stdout: "No page looks different.\nNo sheet has to be remade.\n" }
+  })
+}
+
+test "compare lists the changed pages, and the sheets to remake and to drop" with scenarios {
+  with_editions("a|b|c|d|e|f|g", "a|B|c|d|e", () => {
+    expect run_command("compare old new -p 2") == CommandResult {
+      stdout: """
+        The book had 7 pages, and now has 5.
+        3 pages look different: 2, 6-7.
+        Remake 2 of 3 sheets:
+          sheet 1, pages 1-2
+          sheet 3, pages 5-6
+        Drop 1 sheet, past the end of the new edition:
+          sheet 4, pages 7-8
+
+        """,
+    }
+
+    expect run_command("compare old new").stdout.ends_with("1 of 1 sheet:\n  sheet 1, pages 1-16\n")
+  })
+}
+
+test "compare refuses a damaged edition, or a sheet of an impossible size" with scenarios {
+  with_files([("good", book("a")), ("bad", [])], () => {
+    expect run_command(each("compare good bad", "compare bad good"))
+      == refusal(1, "bad: it isn't a typeset book")
+    result = run_command("compare good good -p {each(0, -1, 65_536)}")
+    expect result.exit_code == 2 and result.stderr.contains("has to be from 1 to 65,535")
+  })
+}
