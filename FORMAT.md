@@ -19,6 +19,20 @@ Lengths and positions are whole numbers in the typesetter's own unit, which has 
 | a block for each page | the page's commands |
 | u32 | the CRC-32 (as in zip) of everything before it |
 
+## A file of replacements
+
+| Field | Meaning |
+|-|-|
+| `REDO`, 0x01 | the signature and version |
+| block | the new edition's font table |
+| u16 | how many pages a sheet holds, which isn't 0 |
+| varint | how many pages the whole new edition has. Any old sheet that lies past them is dropped |
+| varint | how many sheets follow, in ascending order |
+| for each sheet, a varint, a varint and a block for each page | its number (from 1), how many pages it holds, and their commands |
+| u32 | the CRC-32 of everything before it |
+
+With n pages to a sheet, sheet s holds pages (s - 1) × n + 1 to s × n. Every sheet has all n, so the last is filled with blank pages, which have no commands.
+
 ## The font table
 
 Fonts follow one another to the end of the block. Each has:

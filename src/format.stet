@@ -4,12 +4,24 @@ must only panic explicitly
 
 import crc
 import cursor
+import leb128
 
 const book_signature = "BOOK\u{1}"
+const replacements_signature = "REDO\u{1}"
 const checksum_size = 4
 
 // One edition, as the typesetter wrote it.
 pub data Book { font_table: List<u8>, pages: List<List<u8>> }
+
+// `page_count` is that of the whole new edition.
+pub data Replacements {
+  font_table: List<u8>,
+  pages_per_sheet: u16,
+  page_count: Size,
+  sheets: List<Sheet>,
+}
+
+pub data Sheet { number: Size, pages: List<List<u8>> }
 
 pub table Damage | message: Str {
   not_a_book     | "it isn't a typeset book"
@@ -29,15 +41,150 @@ pub fn decode_book(file: [u8]) -> Book fails Damage {
 
 fn read_book(edit input: cursor.Cursor) -> Book {
   _ = input.bytes(book_signature.size)
-  font_table = copy input.length_prefixed()
+  font_table = read_block(edit input)
   Book { font_table, pages: read_pages(edit input) }
 }
 
+pub fn holds_replacements(file: [u8]) -> Bool { file.starts_with(replacements_signature) }
+
+pub fn encode_replacements(replacements: Replacements) -> List<u8> {
+  claim is_sealed(result) and result[..result.size - 4] == replacements_bytes(replacements)
+
+  var out = copy replacements_signature.bytes
+  cursor.put_length_prefixed(edit out, replacements.font_table)
+  out.put_be16(replacements.pages_per_sheet)
+  leb128.put(edit out, u64(replacements.page_count))
+  write_sheets(edit out, replacements.sheets)
+  out.put_be32(crc.crc32(0, out))
+  out
+}
+
+pub fn decode_replacements(file: [u8]) -> Replacements fails Damage {
+  claim if succeeds { is_sealed(file) }
+  claim every written: Replacements {
+    if is_sealed(file) and file[..file.size - 4] == replacements_bytes(written) {
+      succeeds and result == written
+    }
+  }
+
+  if not holds_replacements(file) { fail Damage.not_a_book }
+  var input = cursor.new(unseal(file))
+  replacements = read_replacements(edit input) catch _ { fail Damage.bad_length }
+  if not input.is_at_end() { fail Damage.bad_length }
+  replacements
+}
+
+// The file of replacements holds exactly the sheets that were put in it.
+pub proof fn replacements_read_back(replacements: Replacements) {
+  claim decode_replacements(encode_replacements(replacements)) == replacements
+}
+
+fn read_replacements(edit input: cursor.Cursor) -> Replacements {
+  claim every written: Replacements {
+    if old input.rest == replacements_bytes(written) {
+      succeeds and result == written and input.rest.is_empty()
+    }
+  }
+
+  _ = input.bytes(replacements_signature.size)
+  font_table = read_block(edit input)
+  pages_per_sheet = input.be16()
+  page_count = input.varint_size()
+  Replacements { font_table, pages_per_sheet, page_count, sheets: read_sheets(edit input) }
+}
+
+fn write_sheets(edit out: List<u8>, sheets: [Sheet]) {
+  claim out == old out + sheets_bytes(sheets)
+
+  leb128.put(edit out, u64(sheets.size))
+  for at, sheet in sheets {
+    invariant out == old out + leb128.encoding(sheets.size) + sheets[..at].flat_map(sheet_bytes)
+
+    leb128.put(edit out, u64(sheet.number))
+    write_pages(edit out, sheet.pages)
+  }
+}
+
+fn read_sheets(edit input: cursor.Cursor) -> List<Sheet> {
+  claim every written: List<Sheet> {
+    if (old input.rest).starts_with(sheets_bytes(written)) {
+      succeeds and result == written and old input.rest == sheets_bytes(written) + input.rest
+    }
+  }
+
+  count = input.varint_size()
+  var sheets = List<Sheet>()
+  for at in 0..count {
+    invariant every written: List<Sheet> {
+      if (old input.rest).starts_with(sheets_bytes(written)) {
+        count == written.size
+          and sheets == written[..at]
+          and old input.rest
+            == leb128.encoding(count) + written[..at].flat_map(sheet_bytes) + input.rest
+      }
+    }
+
+    sheets.push(read_sheet(edit input))
+  }
+
+  sheets
+}
+
+fn read_sheet(edit input: cursor.Cursor) -> Sheet {
+  claim every written: Sheet {
+    if (old input.rest).starts_with(sheet_bytes(written)) {
+      succeeds and result == written and old input.rest == sheet_bytes(written) + input.rest
+    }
+  }
+
+  number = input.varint_size()
+  Sheet { number, pages: read_pages(edit input) }
+}
+
+fn write_pages(edit out: List<u8>, pages: [List<u8>]) {
+  claim out == old out + pages_bytes(pages)
+
+  leb128.put(edit out, u64(pages.size))
+  for at, commands in pages {
+    invariant out == old out + leb128.encoding(pages.size) + pages[..at].flat_map(block_bytes)
+
+    cursor.put_length_prefixed(edit out, commands)
+  }
+}
+
 fn read_pages(edit input: cursor.Cursor) -> List<List<u8>> {
+  claim every written: List<List<u8>> {
+    if (old input.rest).starts_with(pages_bytes(written)) {
+      succeeds and result == written and old input.rest == pages_bytes(written) + input.rest
+    }
+  }
+
   count = input.varint_size()
   var pages = List<List<u8>>()
-  for _ in 0..count { pages.push(copy input.length_prefixed()) }
+  for at in 0..count {
+    invariant every written: List<List<u8>> {
+      if (old input.rest).starts_with(pages_bytes(written)) {
+        count == written.size
+          and pages == written[..at]
+          and old input.rest
+            == leb128.encoding(count) + written[..at].flat_map(block_bytes) + input.rest
+      }
+    }
+
+    pages.push(read_block(edit input))
+  }
+
   pages
+}
+
+fn read_block(edit input: cursor.Cursor) -> List<u8> {
+  claim every written: List<u8> {
+    if (old input.rest).starts_with(block_bytes(written)) {
+      succeeds and result == written and old input.rest == block_bytes(written) + input.rest
+    }
+  }
+
+  copy input.length_prefixed()
 }
 
 // The file ends with the checksum of everything before it.
@@ -52,3 +199,27 @@ fn unseal(file: [u8]) -> [u8] fails Damage {
   if file.be32(contents.size) != crc.crc32(0, contents) { fail Damage.bad_checksum }
   contents
 }
+
+// The bytes of each part of a file of replacements, as FORMAT.md gives them.
+
+spec fn replacements_bytes(replacements: Replacements) -> List<u8> {
+  replacements_signature.bytes
+    + block_bytes(replacements.font_table)
+    + big_endian_bytes(Int(replacements.pages_per_sheet), 2)
+    + leb128.encoding(replacements.page_count)
+    + sheets_bytes(replacements.sheets)
+}
+
+spec fn sheets_bytes(sheets: [Sheet]) -> List<u8> {
+  leb128.encoding(sheets.size) + sheets.flat_map(sheet_bytes)
+}
+
+spec fn sheet_bytes(sheet: Sheet) -> List<u8> {
+  leb128.encoding(sheet.number) + pages_bytes(sheet.pages)
+}
+
+spec fn pages_bytes(pages: [List<u8>]) -> List<u8> {
+  leb128.encoding(pages.size) + pages.flat_map(block_bytes)
+}
+
+spec fn block_bytes(block: List<u8>) -> List<u8> { leb128.encoding(block.size) + block }

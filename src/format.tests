@@ -32,3 +32,21 @@ test "counts have to match the contents, even under a right checksum" {
     'B', 'O', 'O', 'K', 1, 0, 0xff, 0xff, 0xff, 0xff, 0x7f,
   ])) fails :bad_length
 }
+
+test "a file of replacements, worked by hand" {
+  sheet = Sheet { number: 150, pages: [['a', 'b'], []] }
+  replacements = Replacements {
+    font_table: ['f'],
+    pages_per_sheet: 2,
+    page_count: 299,
+    sheets: [sheet],
+  }
+
+  file =
+    with_checksum(['R', 'E', 'D', 'O', 1, 1, 'f', 0, 2, 0xab, 2, 1, 0x96, 1, 2, 2, 'a', 'b', 0])
+
+  expect encode_replacements(replacements) == file
+  expect decode_replacements(file) == replacements
+  expect decode_replacements(file[..file.size - 1]) fails :bad_checksum
+  expect decode_book(file) fails :not_a_book
+}
