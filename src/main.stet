@@ -3,7 +3,9 @@ import cli
 import io
 import system
 import ./edition { Edition }
+import ./format
 import ./listing
+import ./replacements
 import ./report
 import ./sheets { PagesPerSheet }
 
@@ -14,11 +16,15 @@ type Command =
   | show(file: cli.File)  // print the text of a book
 
 data Options {
+  out: cli.File?,                       // write the replacement sheets to this file
   pages_per_sheet: PagesPerSheet = 16,  // how many pages a sheet holds, on both sides together
 }
 
 Command is cli.Cli
-Options is cli.Cli { pages_per_sheet as "-p --pages-per-sheet N" }
+
+Options is cli.Cli {
+  out as "-o --out FILE", pages_per_sheet as "-p --pages-per-sheet N"
+}
 
 // The ways that a run can fail. Each holds the message for the user.
 type Failure = invalid_file(Text) | cannot_start(Text) | output_lost(Text)
@@ -34,17 +40,37 @@ fn print(text: Str) {
   }
 }
 
-fn compare(old_path: Path, new_path: Path, pages_per_sheet: PagesPerSheet) {
+fn compare(old_path: Path, new_path: Path, out: Path?, pages_per_sheet: PagesPerSheet) {
   before = read_edition(old_path)
   after = read_edition(new_path)
   plan = sheets.plan(before.pages, after.pages, pages_per_sheet)
+
+  // The file is saved even if it has no sheets, so that one from an earlier run can't be mistaken
+  // for this run's.
+  if out is some(path) {
+    refuse_to_overwrite(old_path, path)
+    refuse_to_overwrite(new_path, path)
+    save(path, format.encode_replacements(replacements.gather(after.book, plan)))
+  }
+
   print(report.summary(plan, before.pages.size, after.pages.size))
+}
+
+fn refuse_to_overwrite(input: Path, out: Path) {
+  is_input = io.is_same_file(input, out) catch e { fail Failure.output_lost(e.unquoted()) }
+  if is_input {
+    fail Failure.cannot_start("{out.display()}: --out would overwrite an edition")
+  }
+}
+
+fn save(path: Path, file: [u8]) {
+  io.save(path, file) catch e { fail Failure.output_lost(e.unquoted()) }
 }
 
 fn run(command: Command) {
   match command {
     :compare(old_book, new_book, options) =>
-      compare(old_book.path(), new_book.path(), options.pages_per_sheet)
+      compare(old_book.path(), new_book.path(), options.out?.path(), options.pages_per_sheet)
     :show(file) => print(listing.of_edition(read_edition(file.path())))
   }
 }

@@ -1,6 +1,8 @@
 // These tests run the real main on a simulated machine.
-import server/scenarios { CommandResult, run_command, write_file }
-import ./typesetter { book, book_of, select, usual_fonts }
+import server/scenarios {
+  CommandResult, check_all_or_nothing, check_concurrent, read_file_bytes, run_command, write_file,
+}
+import ./typesetter { book, book_of, page_of, select, usual_fonts }
 
 fn with_files(files: [(Str, List<u8>)], scene: fn()) {
   scenarios.run(main, autostart: false, () => {
@@ -76,5 +78,107 @@ test "compare refuses a damaged edition, or a sheet of an impossible size" with 
       == refusal(1, "bad: it isn't a typeset book")
     result = run_command("compare good good -p {each(0, -1, 65_536)}")
     expect result.exit_code == 2 and result.stderr.contains("has to be from 1 to 65,535")
+  })
+}
+
+fn saved_replacements() -> format.Replacements {
+  format.decode_replacements(read_file_bytes("out") else panic("nothing was saved"))
+}
+
+test "a replacement sheet has its unchanged pages too, and is filled with blank ones"
+    with scenarios {
+  with_editions("a|b|c|d|e", "a|B|c|d|E", () => {
+    expect run_command("compare old new -p 2 -o out").exit_code == 0
+    expect saved_replacements() == format.Replacements {
+      font_table: usual_fonts(),
+      pages_per_sheet: 2,
+      page_count: 5,
+      sheets: [
+        format.Sheet { number: 1, pages: [page_of(["a"]), page_of(["B"])] },
+        format.Sheet { number: 3, pages: [page_of(["E"]), []] },
+      ],
+    }
+
+    expect run_command("compare new new -o out").exit_code == 0
+    expect saved_replacements().sheets.is_empty()
+  })
+}
+
+test "an edition is never overwritten, and a failed run saves nothing" with scenarios {
+  with_editions("a", "b", () => {
+    out = each("old", "new", "./new")
+    expect run_command("compare old new -o {out}")
+      == refusal(2, "{out}: --out would overwrite an edition")
+    expect read_file_bytes("old") == book("a") and read_file_bytes("new") == book("b")
+
+    expect run_command("compare old new -o nowhere/out")
+      == refusal(3, "nowhere/out: no such file or folder")
+    write_file("bad", book("b")[..50])
+    expect run_command("compare old bad -o out").exit_code == 1
+    expect read_file_bytes("out") is none
+  })
+}
+
+test "whatever fails, the file of replacements is the old one or the new one" with scenarios {
+  with_editions("a", "b", () => {
+    write_file("out", "from an earlier run")
+    check_all_or_nothing("compare old new -o out")
+  })
+}
+
+test "two runs that write one file act as if one ran after the other" with scenarios {
+  with_editions(
+    "a",
+    "b",
+    () => check_concurrent("compare old new -o out", "compare new old -o out"),
+  )
+}
+
+table Content | line: Str {
+  blank       | ""
+  plain       | "a"
+  other       | "b"
+}
+
+type Contents = List<Content> where it.size <= 9
+type SmallSheet = Int where 1 <= it <= 4
+
+fn pages_of(contents: [Content]) -> List<List<u8>> {
+  contents.map(content => page_of([content.line]))
+}
+
+// Cuts a book into sheets. A blank page has no commands, as in a replacement sheet's filling.
+fn printed(pages: [List<u8>], size: Int) -> List<List<List<u8>>> {
+  var inked =
+    pages.map(commands => if commands == page_of([""]) { List<u8>() } else { copy commands })
+  while inked.size % size != 0 { inked.push([]) }
+  inked.chunks(size).map(sheet => copy sheet)
+}
+
+test "swapping the replacements into the old book gives the new one, and wastes no sheet" (
+  before: Contents,
+  after: Contents,
+  size: SmallSheet,
+) with scenarios {
+  files = [
+    ("old", book_of(usual_fonts(), pages_of(before))),
+    ("new", book_of(usual_fonts(), pages_of(after))),
+  ]
+  with_files(files, () => {
+    expect run_command("compare old new -p {size} -o out").exit_code == 0
+    saved = saved_replacements()
+    var stack = printed(pages_of(before), size)
+    stack.truncate(saved.page_count.ceil_div(size))
+    for sheet in saved.sheets {
+      remade = printed(sheet.pages, size)[0]
+      if sheet.number == stack.size + 1 {
+        stack.push(remade)
+      } else {
+        expect stack[sheet.number - 1] != remade
+        stack[sheet.number - 1] = remade
+      }
+    }
+
+    expect stack == printed(pages_of(after), size)
   })
 }

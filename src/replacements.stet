@@ -1,0 +1,48 @@
+// Gathers the sheets that a plan remakes. A page depends on nothing but the font table, so the
+// typesetter's own bytes are passed on as they are.
+must only panic explicitly
+
+import ./format { Book, Replacements, Sheet }
+import ./sheets { PagesPerSheet, Plan }
+
+// `sheet` is the one at this index in the book. It has all of its pages, in order, and blank ones
+// past the end of the book.
+pub spec fn is_in_full(sheet: Sheet, book: Book, index: Int, pages_per_sheet: Int) -> Bool {
+  sheet.number == index + 1
+    and sheet.pages.size == pages_per_sheet
+    and every slot in 0..pages_per_sheet {
+      sheet.pages[slot] == (book.pages.get(index * pages_per_sheet + slot) else [])
+    }
+}
+
+pub fn gather(book: Book, plan: Plan) -> Replacements {
+  require every index in plan.remake {
+    0 <= index < book.pages.size and index * plan.pages_per_sheet < book.pages.size
+  }
+
+  claim result.font_table == book.font_table and result.page_count == book.pages.size
+  claim result.pages_per_sheet == plan.pages_per_sheet and result.sheets.size == plan.remake.size
+  claim every at, index in plan.remake {
+    is_in_full(result.sheets[at], book, index, plan.pages_per_sheet)
+  }
+
+  Replacements {
+    font_table: book.font_table,
+    pages_per_sheet: u16(plan.pages_per_sheet),
+    page_count: book.pages.size,
+    sheets: plan.remake.map(index => sheet_at(book, index, plan.pages_per_sheet)),
+  }
+}
+
+fn sheet_at(book: Book, index: Int, pages_per_sheet: PagesPerSheet) -> Sheet {
+  require 0 <= index < book.pages.size and index * pages_per_sheet < book.pages.size
+
+  claim is_in_full(result, book, index, pages_per_sheet)
+
+  first = index * pages_per_sheet
+  pages = List.filled_by(pages_per_sheet, slot => {
+    if first + slot < book.pages.size { copy book.pages[first + slot] } else { List<u8>() }
+  })
+
+  Sheet { number: index + 1, pages }
+}
