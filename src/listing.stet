@@ -1,12 +1,22 @@
 // Lists the text of pages, with the line numbers that a comparison refers to.
 import printf
-import ./edition { Edition }
+import ./edition
+import ./format
 import ./lines
 import ./page { Page }
+import ./replacements
 
-pub fn of_edition(edition: Edition) -> Text {
+// `file` is a book, or a file of replacements.
+pub fn of_file(file: [u8]) -> Text fails edition.Invalid {
+  if not format.holds_replacements(file) { return of_pages(edition.read(file).pages, 1) }
+  sheets = replacements.read(file)
+  if sheets.is_empty() { return "No sheets\n" }
+  sheets.map(sheet => "Sheet {sheet.number}\n{of_pages(sheet.pages, sheet.first_page)}").join("\n")
+}
+
+fn of_pages(pages: [Page], first_number: Size) -> Text {
   var text = ""
-  for index, page in edition.pages { text += of_page(index + 1, page) }
+  for index, page in pages { text += of_page(first_number + index, page) }
   text
 }
 

@@ -2,7 +2,7 @@
 import cli
 import io
 import system
-import ./edition { Edition }
+import ./edition
 import ./format
 import ./listing
 import ./replacements
@@ -13,7 +13,7 @@ import ./sheets { PagesPerSheet }
 type Command =
   // say what changed between two editions
   | compare(old_book: cli.File, new_book: cli.File, Options)
-  | show(file: cli.File)  // print the text of a book
+  | show(file: cli.File)  // print the text of a book or of replacements
 
 data Options {
   out: cli.File?,                       // write the replacement sheets to this file
@@ -29,9 +29,9 @@ Options is cli.Cli {
 // The ways that a run can fail. Each holds the message for the user.
 type Failure = invalid_file(Text) | cannot_start(Text) | output_lost(Text)
 
-fn read_edition(path: Path) -> Edition {
+fn read_with<T: Owned>(path: Path, interpret: fn([u8]) -> T fails edition.Invalid) -> T {
   file = io.read(path) catch e { fail Failure.cannot_start(e.unquoted()) }
-  edition.read(file) catch e { fail Failure.invalid_file("{path.display()}: {e.reason}") }
+  interpret(file) catch e { fail Failure.invalid_file("{path.display()}: {e.reason}") }
 }
 
 fn print(text: Str) {
@@ -41,8 +41,8 @@ fn print(text: Str) {
 }
 
 fn compare(old_path: Path, new_path: Path, out: Path?, pages_per_sheet: PagesPerSheet) {
-  before = read_edition(old_path)
-  after = read_edition(new_path)
+  before = read_with(old_path, edition.read)
+  after = read_with(new_path, edition.read)
   plan = sheets.plan(before.pages, after.pages, pages_per_sheet)
 
   // The file is saved even if it has no sheets, so that one from an earlier run can't be mistaken
@@ -71,7 +71,7 @@ fn run(command: Command) {
   match command {
     :compare(old_book, new_book, options) =>
       compare(old_book.path(), new_book.path(), options.out?.path(), options.pages_per_sheet)
-    :show(file) => print(listing.of_edition(read_edition(file.path())))
+    :show(file) => print(read_with(file.path(), listing.of_file))
   }
 }
 

@@ -182,3 +182,15 @@ test "swapping the replacements into the old book gives the new one, and wastes 
     expect stack == printed(pages_of(after), size)
   })
 }
+
+test "show prints a file of replacements, which can't be compared as if it were a book"
+    with scenarios {
+  with_editions("a|b|c", "a|b|C", () => {
+    expect run_command("compare old new -p 2 -o out").exit_code == 0
+    expect run_command("show out")
+      == CommandResult { stdout: "Sheet 2\nPage 3\n   1  C\nPage 4 is blank\n" }
+    expect run_command("compare old out") == refusal(1, "out: it isn't a typeset book")
+    expect run_command("compare old old -o out").exit_code == 0
+    expect run_command("show out") == CommandResult { stdout: "No sheets\n" }
+  })
+}

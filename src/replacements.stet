@@ -1,8 +1,10 @@
-// Gathers the sheets that a plan remakes. A page depends on nothing but the font table, so the
-// typesetter's own bytes are passed on as they are.
+// Gathers the sheets that a plan remakes, and reads them back. A page depends on nothing but the
+// font table, so the typesetter's own bytes are passed on as they are.
 must only panic explicitly
 
+import ./edition { Invalid }
 import ./format { Book, Replacements, Sheet }
+import ./page { Page }
 import ./sheets { PagesPerSheet, Plan }
 
 // `sheet` is the one at this index in the book. It has all of its pages, in order, and blank ones
@@ -45,4 +47,37 @@ fn sheet_at(book: Book, index: Int, pages_per_sheet: PagesPerSheet) -> Sheet {
   })
 
   Sheet { number: index + 1, pages }
+}
+
+// `first_page` is the number in the book of the sheet's first page.
+pub data ResolvedSheet { number: Size, first_page: Size, pages: List<Page> }
+
+pub fn read(file: [u8]) -> List<ResolvedSheet> fails Invalid {
+  saved = format.decode_replacements(file) catch damage { fail Invalid { reason: damage.message } }
+  size = PagesPerSheet.of(Int(saved.pages_per_sheet))
+    else fail Invalid { reason: "its sheets hold no pages" }
+  table = edition.read_fonts(saved.font_table)
+
+  var resolved = List<ResolvedSheet>(), previous = 0
+  for sheet in saved.sheets {
+    number = sheet.number
+    if not (previous < number <= sheets.sheet_count(saved.page_count, size)) {
+      fail Invalid { reason: "sheet {number} is out of order, or isn't in the book" }
+    }
+
+    if sheet.pages.size != size {
+      fail Invalid { reason: "sheet {number} has the wrong number of pages" }
+    }
+
+    first_page = (number - 1) * size + 1
+    resolved.push(ResolvedSheet {
+      number,
+      first_page,
+      pages: edition.resolve_pages(table, sheet.pages, first_page),
+    })
+
+    previous = number
+  }
+
+  resolved
 }
