@@ -1,15 +1,18 @@
 // Finds the lines and words among a page's marks. The books record neither, so they're told by
 // their spacing. They only explain a change, and never decide which pages have changed.
 import ./fonts { Face }
-import ./page { Glyph, Page }
+import ./page { Glyph, Mark, Page }
 
-// `glyphs` go from left to right, and there's at least one.
-pub data Line { baseline: Int, glyphs: List<Glyph> }
+// `size` is that of the largest font. `glyphs` go from left to right, and there's at least one.
+pub data Line { baseline: Int, size: Int, glyphs: List<Glyph> }
 
 // `rise` is how far the letter is above its line's baseline.
 pub data Letter { char: Char, face: Frozen<Face>, rise: Int }
 
 pub data Word { letters: List<Letter> }
+
+// How a line looks, wherever it's put. Each letter comes with its distance from the line's left.
+pub type Shape = List<(Int, Letter)>
 
 // Glyphs that have exactly the same y. `size` is that of the largest.
 data Row { y: Int, size: Int, glyphs: [Glyph] }
@@ -54,10 +57,19 @@ fn line_of(rows: [Row]) -> Line {
   var glyphs = List<Glyph>()
   for row in rows { glyphs.extend(row.glyphs) }
   glyphs.sort_by(glyph => glyph.mark.x)
-  Line { baseline: main_row(rows).y, glyphs }
+  main = main_row(rows)
+  Line { baseline: main.y, size: main.size, glyphs }
 }
 
 pub fn Line.left(self) -> Int { @glyphs[0].mark.x }
+
+pub fn Line.shape(self) -> Shape {
+  @glyphs.map(glyph => (glyph.mark.x - @left(), @letter(glyph.mark)))
+}
+
+fn Line.letter(self, mark: Mark) -> Letter {
+  Letter { char: mark.letter, face: mark.face, rise: @baseline - mark.y }
+}
 
 pub fn Line.words(self) -> List<Word> {
   var words = List<Word>(), right_edge = @left()
@@ -67,8 +79,7 @@ pub fn Line.words(self) -> List<Word> {
       words.push(Word { letters: [] })
     }
 
-    letter = Letter { char: mark.letter, face: mark.face, rise: @baseline - mark.y }
-    words[words.size - 1].letters.push(letter)
+    words[words.size - 1].letters.push(@letter(mark))
     right_edge = max(right_edge, Int(mark.x) + glyph.width)
   }
 

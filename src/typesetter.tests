@@ -2,6 +2,8 @@
 import crc
 import cursor
 import leb128
+import ./edition
+import ./page { Page }
 
 // Every font here has these letters, and each is half as wide as the font's size.
 fn alphabet() -> List<Char> {
@@ -87,3 +89,5 @@ pub fn book(text: Str) -> List<u8> {
   pages = if text.is_empty() { List<Str>() } else { text.split('|').list() }
   book_of(usual_fonts(), pages.map(page => page_of(page.split(';').list())))
 }
+
+pub fn resolved(text: Str) -> List<Page> { edition.read(book(text)).pages }

@@ -1,0 +1,114 @@
+// Pairs each line of the old edition with the line of the new one that looks exactly like it, if
+// there's one. A line that's left without a partner has changed, or has reflowed.
+import diff
+import ./lines { Line, Shape }
+import ./page { Page }
+
+// Two lines can look alike by chance, as closing braces do. A run of this many lines, or one line
+// of this many words, is taken to be the same text.
+const convincing_run = 3
+const convincing_word_count = 4
+
+// Both are counted from 0.
+pub data Place { page: Int, line: Int }
+
+Place is Ordered
+
+// Lines that look alike have the same `shape_id`. `partner` is an index into the other edition's
+// lines.
+pub data BookLine { place: Place, line: Line, shape_id: Int, partner: Int? = none }
+
+// All the lines of each edition, in reading order.
+pub data Pairing { before: List<BookLine>, after: List<BookLine> }
+
+pub fn pair_lines(before: [Page], after: [Page], changed_pages: [Int]) -> Pairing {
+  var shapes = Map<Shape, Int>()
+  old_lines = book_lines(before, edit shapes)
+  var pairing = Pairing { before: old_lines, after: book_lines(after, edit shapes) }
+
+  // The surest evidence goes first. Runs come before lines that are merely in the same spot, since
+  // a sliding listing often puts one closing brace just where another was.
+  changed = Set.of(changed_pages)
+  pairing.pair_in_place(page => not changed.has(page))
+  pairing.pair_runs()
+  pairing.pair_in_place(_ => true)
+  pairing.pair_anywhere()
+  pairing
+}
+
+fn book_lines(pages: [Page], edit shapes: Map<Shape, Int>) -> List<BookLine> {
+  var found = List<BookLine>()
+  for page_index, glyphs in pages {
+    for index, line in lines.find(glyphs) {
+      unused_id = shapes.size
+      shape_id = shapes.get_or_insert(line.shape(), unused_id)
+      found.push(BookLine { place: Place { page: page_index, line: index }, line, shape_id })
+    }
+  }
+
+  found
+}
+
+// Two lines with the same spot are the same marks on the same page.
+pub fn BookLine.spot(self) -> (Int, Int, Int, Int) {
+  (@place.page, @line.baseline, @line.left(), @shape_id)
+}
+
+fn Pairing.pair_if_free(edit self, old_index: Int, new_index: Int) {
+  if @before[old_index].partner is none and @after[new_index].partner is none {
+    @before[old_index].partner = new_index
+    @after[new_index].partner = old_index
+  }
+}
+
+fn Pairing.pair_in_place(edit self, is_wanted_page: fn(Int) -> Bool) {
+  var by_spot = Map<(Int, Int, Int, Int), Int>()
+  for index, line in @before {
+    if is_wanted_page(line.place.page) { by_spot[line.spot()] = index }
+  }
+
+  for new_index in 0..@after.size {
+    if by_spot.get(@after[new_index].spot()) is some(old_index) {
+      @pair_if_free(old_index, new_index)
+    }
+  }
+}
+
+fn Pairing.pair_runs(edit self) {
+  changes = diff.items(@before.map(line => line.shape_id), @after.map(line => line.shape_id))
+  for run in changes.chunks_by(change => change is :same(_, _)) {
+    if run.size < convincing_run { continue }
+    for change in run {
+      if change is :same(old_index, new_index) { @pair_if_free(old_index, new_index) }
+    }
+  }
+}
+
+// Finds lines that spilled past a running head, or were moved.
+fn Pairing.pair_anywhere(edit self) {
+  var waiting = Map<Int, Deque<Int>>()
+  for index, line in @before {
+    if line.partner is none {
+      waiting.get_or_insert(line.shape_id, Deque()).push_back(index)
+    }
+  }
+
+  var proposed = List<(Int, Int)>()
+  for new_index, line in @after {
+    if line.partner is not none { continue }
+    edit candidates = waiting.get(line.shape_id) else continue
+    if candidates.pop_front() is some(old_index) { proposed.push((old_index, new_index)) }
+  }
+
+  for (old_index, new_index) in proposed {
+    if @is_convincing(old_index, new_index) { @pair_if_free(old_index, new_index) }
+  }
+}
+
+// A short line counts if the line above it or below it is alike in both editions too.
+fn Pairing.is_convincing(self, old_index: Int, new_index: Int) -> Bool {
+  @after[new_index].line.words().size >= convincing_word_count or [-1, 1].any(step => {
+    @before.get(old_index + step) is some(neighbor)
+      and @after.get(new_index + step)?.shape_id == neighbor.shape_id
+  })
+}
