@@ -1,0 +1,117 @@
+// Works out why pages look different: which words changed, and which text only moved.
+import ./flow { LinePair }
+import ./lines { Word }
+import ./page { Page }
+import ./pairing { BookLine, Pairing, Place }
+import ./wording { Comparison, Edit, PlacedWord }
+
+// Consecutive words on one page. They start at `place`, and reach over `line_count` lines.
+pub data Phrase { place: Place, line_count: Int, words: List<Word> }
+
+pub type WordChange = replaced(Phrase, Phrase) | removed(Phrase) | added(Phrase)
+
+// Consecutive lines that look as they did, and moved together.
+pub data Move { from: Place, to: Place, line_count: Int, right: Int, down: Int, is_in_order: Bool }
+
+pub data Changes {
+  words: List<WordChange> = [],
+  moves: List<Move> = [],
+  reflowed: List<Place> = [],             // new lines that hold old words, broken or spaced anew
+  carried: Map<(Int, Int), Int> = Map(),  // how many words reflowed from one page to another
+}
+
+pub fn find(before: [Page], after: [Page], changed_pages: [Int]) -> Changes {
+  paired = pairing.pair_lines(before, after, changed_pages)
+  followed = flow.follow(paired)
+  var changes = Changes {}, pairs = followed.pairs
+  for passage in followed.passages {
+    comparison = wording.compare(paired, passage)
+    for change in comparison.edits { changes.words += word_changes(paired, change) }
+    pairs += changes.add_reflow(paired, comparison)
+  }
+
+  pairs.sort_by(pair => pair.new_index)
+  for pair in pairs { changes.add_move(paired, pair) }
+  changes
+}
+
+fn word_changes(paired: Pairing, change: Edit) -> List<WordChange> {
+  removed = phrases(paired.before, change.removed)
+  added = phrases(paired.after, change.added)
+  if removed is [was] and added is [now] { return [:replaced(was, now)] }
+  removed.map(phrase => WordChange.removed(phrase)) + added.map(phrase => WordChange.added(phrase))
+}
+
+fn phrases(lines: [BookLine], words: [PlacedWord]) -> List<Phrase> {
+  var found = List<Phrase>()
+  for placed in words {
+    place = lines[placed.line].place
+    if edit found.last() is some(phrase)
+        and phrase.place.page == place.page
+        and place.line <= phrase.place.line + phrase.line_count {
+      phrase.line_count = place.line - phrase.place.line + 1
+      phrase.words.push(placed.word)
+    } else {
+      found.push(Phrase { place, line_count: 1, words: [placed.word] })
+    }
+  }
+
+  found
+}
+
+// Records where a passage's unchanged words went. Returns the lines that turn out to have moved
+// whole, which were too short to be paired by their looks alone.
+fn Changes.add_reflow(edit self, paired: Pairing, comparison: Comparison) -> List<LinePair> {
+  edited = Set.of(comparison.edits.flat_map(change => change.added.map(word => word.line)))
+  var whole_lines = List<LinePair>()
+  for kept in comparison.kept.chunks_by(word => word.new_line) {
+    (old_index, new_index) = (kept[0].old_line, kept[0].new_line)
+    line = paired.after[new_index]
+    if not edited.has(new_index) {
+      if kept.all(word => word.old_line == old_index)
+          and paired.before[old_index].shape_id == line.shape_id {
+        whole_lines.push(LinePair { old_index, new_index, is_in_order: true })
+        continue
+      }
+
+      @reflowed.push(line.place)
+    }
+
+    for word in kept {
+      from_page = paired.before[word.old_line].place.page
+      if from_page != line.place.page { @carried.increment((from_page, line.place.page)) }
+    }
+  }
+
+  whole_lines
+}
+
+fn Changes.add_move(edit self, paired: Pairing, pair: LinePair) {
+  was = paired.before[pair.old_index]
+  now = paired.after[pair.new_index]
+  if pair.is_in_order and was.spot() == now.spot() { return }
+  move = Move {
+    from: was.place,
+    to: now.place,
+    line_count: 1,
+    right: now.line.left() - was.line.left(),
+    down: now.line.baseline - was.line.baseline,
+    is_in_order: pair.is_in_order,
+  }
+
+  if edit @moves.last() is some(last) and last.next_line() == move {
+    last.line_count += 1
+  } else {
+    @moves.push(move)
+  }
+}
+
+// How the line below these would have moved, if it had moved with them.
+fn Move.next_line(self) -> Move {
+  Move {
+    ..self,
+    from: Place { page: @from.page, line: @from.line + @line_count },
+    to: Place { page: @to.page, line: @to.line + @line_count },
+    line_count: 1,
+  }
+}
