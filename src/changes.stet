@@ -39,7 +39,24 @@ fn word_changes(paired: Pairing, change: Edit) -> List<WordChange> {
   removed = phrases(paired.before, change.removed)
   added = phrases(paired.after, change.added)
   if removed is [was] and added is [now] { return [:replaced(was, now)] }
-  removed.map(phrase => WordChange.removed(phrase)) + added.map(phrase => WordChange.added(phrase))
+
+  // An edit that covers several pages is told a page at a time.
+  var found = List<WordChange>(), next = 0
+  for was in removed {
+    while added.get(next) is some(now) and now.place.page < was.place.page {
+      found.push(:added(now))
+      next += 1
+    }
+
+    if added.get(next) is some(now) and now.place.page == was.place.page {
+      found.push(:replaced(was, now))
+      next += 1
+    } else {
+      found.push(:removed(was))
+    }
+  }
+
+  found + added[next..].map(now => WordChange.added(now))
 }
 
 fn phrases(lines: [BookLine], words: [PlacedWord]) -> List<Phrase> {

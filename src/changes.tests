@@ -37,3 +37,9 @@ test "words that are added on two pages are a phrase on each" {
   expect changes_between("a|b", "a x|y b").words is [:added(one), :added(other)]
     and (one.place, other.place) == (at(0, 0), at(1, 0))
 }
+
+test "an edit that covers several pages is told a page at a time" {
+  expect changes_between("|a|b|", "w|x||y").words
+      is [:added(_), :replaced(was, now), :removed(_), :added(_)]
+    and (was.place, now.place) == (at(1, 0), at(1, 0))
+}

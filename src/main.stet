@@ -2,6 +2,7 @@
 import cli
 import io
 import system
+import ./changes
 import ./edition
 import ./format
 import ./listing
@@ -53,7 +54,8 @@ fn compare(old_path: Path, new_path: Path, out: Path?, pages_per_sheet: PagesPer
     save(path, format.encode_replacements(replacements.gather(after.book, plan)))
   }
 
-  print(report.summary(plan, before.pages.size, after.pages.size))
+  details = report.details(plan, changes.find(before.pages, after.pages, plan.changed_pages))
+  print(details + report.summary(plan, before.pages.size, after.pages.size))
 }
 
 fn refuse_to_overwrite(input: Path, out: Path) {

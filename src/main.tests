@@ -57,6 +57,15 @@ test "compare lists the changed pages, and the sheets to remake and to drop" wit
   with_editions("a|b|c|d|e|f|g", "a|B|c|d|e", () => {
     expect run_command("compare old new -p 2") == CommandResult {
       stdout: """
+        Page 2: words changed
+          line 1: "b" became "B"
+
+        Page 6: words changed
+          old line 1: removed "f"
+
+        Page 7: words changed
+          old line 1: removed "g"
+
         The book had 7 pages, and now has 5.
         3 pages look different: 2, 6-7.
         Remake 2 of 3 sheets:

@@ -1,5 +1,150 @@
 // Words the result of a comparison. Readers count pages, sheets and lines from 1.
+import printf
+import ./changes { Changes, Move, Phrase, WordChange }
+import ./pairing { Place }
 import ./sheets { Plan }
+
+// A longer phrase is quoted by its ends.
+const max_quoted_words = 12
+
+// What happened to a page, from the least to the most in need of proofreading.
+table Verdict | text: Str {
+  moved       | "text only moved"
+  reordered   | "lines changed order"
+  reworded    | "words changed"
+}
+
+// One line of the report. A page's notes are sorted by `place`.
+data Note { place: Place, verdict: Verdict, text: Text }
+
+// Says what happened on each changed page.
+pub fn details(plan: Plan, changes: Changes) -> Text {
+  notes =
+    changes.words.flat_map(word_notes) + changes.moves.flat_map(move_notes) + reflow_notes(changes)
+  by_page = notes.sorted_by(note => note.place).group_by(note => note.place.page)
+
+  var text = ""
+  for page in plan.changed_pages {
+    // A changed page has a line that didn't stay, and each of those gets a note.
+    found = by_page.get(page) else panic("a changed page has a reason")
+    worst = found.max_by(note => Int(note.verdict)) else panic("a group has a note")
+    text += "Page {page + 1}: {worst.verdict.text}\n"
+    for note in found { text += "  {printf.replace_control_chars(note.text)}\n" }
+    text += "\n"
+  }
+
+  text
+}
+
+fn word_notes(change: WordChange) -> List<Note> {
+  match change {
+    :removed(was) => [word_note(was, "old line", "removed {quoted(was)}")]
+    :added(now) => [word_note(now, "line", "added {quoted(now)}")]
+    :replaced(was, now) if was.place.page == now.place.page => [
+      word_note(now, "line", replacement(was, now)),
+    ]
+    :replaced(was, now) => [
+      word_note(was, "old line", "{replacement(was, now)}, now on page {now.place.page + 1}"),
+      word_note(now, "line", "{replacement(was, now)}, from page {was.place.page + 1}"),
+    ]
+  }
+}
+
+fn word_note(phrase: Phrase, noun: Str, what: Str) -> Note {
+  text = "{numbered(noun, phrase.place.line, phrase.line_count)}: {what}"
+  Note { place: phrase.place, verdict: :reworded, text }
+}
+
+fn replacement(was: Phrase, now: Phrase) -> Text {
+  if spelling(was) != spelling(now) {
+    "{quoted(was)} became {quoted(now)}"
+  } else if font_names(was) != font_names(now) {
+    "{quoted(now)} went from {font_names(was)} to {font_names(now)}"
+  } else {
+    "{quoted(now)} has letters raised, lowered or in another font"
+  }
+}
+
+fn spelling(phrase: Phrase) -> List<Text> { phrase.words.map(word => word.text()) }
+
+fn font_names(phrase: Phrase) -> Text {
+  faces = Set.of(phrase.words.flat_map(word => word.letters.map(letter => letter.face)))
+  faces.map(face => "{face.name} {face.size}").join(" and ")
+}
+
+fn quoted(phrase: Phrase) -> Text {
+  words = spelling(phrase)
+  if words.size <= max_quoted_words { return "\"{words.join(" ")}\"" }
+  half = max_quoted_words / 2
+  ends = "{words.first_items(half).join(" ")} ... {words.last_items(half).join(" ")}"
+  "\"{ends}\" ({words.size.with_noun("word")})"
+}
+
+fn move_notes(move: Move) -> List<Note> {
+  verdict: Verdict = if move.is_in_order { :moved } else { :reordered }
+  order = if move.is_in_order { "" } else { ", out of order" }
+  new_lines = numbered("line", move.to.line, move.line_count)
+  if move.from.page == move.to.page {
+    return [Note { place: move.to, verdict, text: "{new_lines} {slide(move)}{order}" }]
+  }
+
+  old_lines = numbered("old line", move.from.line, move.line_count)
+  [
+    Note {
+      place: move.from,
+      verdict,
+      text: "{old_lines} {departure(move.from.page, move.to.page)}{order}",
+    },
+    Note {
+      place: move.to,
+      verdict,
+      text: "{new_lines} came from page {move.from.page + 1}{order}",
+    },
+  ]
+}
+
+fn slide(move: Move) -> Text {
+  var parts = List<Text>()
+  if move.down != 0 {
+    parts.push("{if move.down > 0 { "down" } else { "up" }} {move.down.abs()}")
+  }
+
+  if move.right != 0 {
+    parts.push("{if move.right > 0 { "right" } else { "left" }} {move.right.abs()}")
+  }
+
+  if parts.is_empty() { "stayed" } else { "slid {parts.join(" and ")}" }
+}
+
+fn departure(from_page: Int, to_page: Int) -> Text {
+  verb = if to_page == from_page + 1 {
+    "spilled onto"
+  } else if to_page < from_page {
+    "moved back to"
+  } else {
+    "moved on to"
+  }
+
+  "{verb} page {to_page + 1}"
+}
+
+fn reflow_notes(changes: Changes) -> List<Note> {
+  var notes = List<Note>()
+  for page in changes.reflowed.sorted().chunks_by(place => place.page) {
+    for (first, count) in runs(page.map(place => place.line)) {
+      place = Place { page: page[0].page, line: first }
+      notes.push(Note { place, verdict: :moved, text: "{numbered("line", first, count)} reflowed" })
+    }
+  }
+
+  for (from_page, to_page), count in changes.carried {
+    place = Place { page: from_page, line: Int.max_value() }  // This goes after the page's lines.
+    text = "{count.with_noun("word")} {departure(from_page, to_page)}"
+    notes.push(Note { place, verdict: :moved, text })
+  }
+
+  notes
+}
 
 pub fn summary(plan: Plan, old_page_count: Size, new_page_count: Size) -> Text {
   var text = ""
@@ -44,15 +189,20 @@ fn range(first_index: Int, count: Int) -> Text {
 
 // As in "1-3, 7".
 fn ranges(indexes: [Int]) -> Text {
-  var parts = List<Text>(), start = 0
-  for at, index in indexes {
-    if indexes.get(at + 1) != index + 1 {
-      parts.push(range(indexes[start], at + 1 - start))
+  runs(indexes).map(((first, count)) => range(first, count)).join(", ")
+}
+
+// Returns the first number and the length of each run of consecutive numbers.
+fn runs(numbers: [Int]) -> List<(Int, Int)> {
+  var found = List<(Int, Int)>(), start = 0
+  for at, number in numbers {
+    if numbers.get(at + 1) != number + 1 {
+      found.push((numbers[start], at + 1 - start))
       start = at + 1
     }
   }
 
-  parts.join(", ")
+  found
 }
 
 test ranges {

@@ -1,0 +1,72 @@
+import ./typesetter { resolved }
+
+// Returns the report's lines, without their indents.
+fn explained(old_text: Str, new_text: Str) -> List<Text> {
+  (before, after) = (resolved(old_text), resolved(new_text))
+  plan = sheets.plan(before, after, 1)
+  text = details(plan, changes.find(before, after, plan.changed_pages))
+  text.lines().filter(line => not line.is_empty()).map(line => copy line.trim())
+}
+
+test "a correction is told apart from the lines that it pushes along" {
+  expect explained("head;teh cat;b;c;d;1|head;e;f;2|z", "head;the cat;sat;b;c;1|head;d;e;f;2|z")
+    == [
+      "Page 1: words changed",
+      `line 2: "teh" became "the"`,
+      `line 3: added "sat"`,
+      "lines 4-5 slid down 12",
+      "old line 5 spilled onto page 2",
+      "Page 2: text only moved",
+      "line 2 came from page 1",
+      "lines 3-5 slid down 12",
+    ]
+}
+
+test "a paragraph that reflows over a page break" {
+  expect explained("a very long;b c;1|head;d e", "a long b;c d;1|head;e") == [
+    "Page 1: words changed",
+    `old line 1: removed "very"`,
+    "lines 1-2 reflowed",
+    "Page 2: text only moved",
+    "line 2 reflowed",
+    "1 word moved back to page 1",
+  ]
+}
+
+test "a word that changes as it moves is reported on both pages" {
+  expect explained("a teh|b", "a|the b") == [
+    "Page 1: words changed",
+    `old line 1: "teh" became "the", now on page 2`,
+    "line 1 reflowed",
+    "Page 2: words changed",
+    `line 1: "teh" became "the", from page 1`,
+  ]
+}
+
+test "a word that's only set differently says how" {
+  expect explained("a cat", "a /cat")[1] == `line 1: "cat" went from Roman 10 to Italic 10`
+  expect explained("x^2", "x_2")[1] == `line 1: "x2" has letters raised, lowered or in another font`
+}
+
+test "a long phrase is quoted by its ends" {
+  expect explained("", "a b c d e f g;h i j k l m")[1]
+    == `lines 1-2: added "a b c d e f ... h i j k l m" (13 words)`
+}
+
+test "lines that changed order are never said to have only moved" {
+  expect explained("a;b;c;d;e", "d;e;a;b;c") == [
+    "Page 1: lines changed order",
+    "lines 1-2 slid up 36, out of order",
+    "lines 3-5 slid down 24",
+  ]
+}
+
+test "a line that moves by one unit, or onto a far page" {
+  expect explained("a b", "~a b") == ["Page 1: text only moved", "line 1 slid right 1"]
+  expect explained("a b", "||a b") == [
+    "Page 1: text only moved",
+    "old line 1 moved on to page 3",
+    "Page 3: text only moved",
+    "line 1 came from page 1",
+  ]
+}
