@@ -29,3 +29,21 @@ test "a word in another font, or off the baseline, is a changed word" {
 test "a word that jumps over an unchanged line is a change" {
   expect edits("do not;x;go on", "do;x;not go on") == "not>, >not"
 }
+
+test "a word that's only hyphenated anew hasn't changed" {
+  forms = ["a comparison b", "a com-;parison b", "a compar-|ison b", "a com-;par-;ison b"]
+  expect edits(forms[each(0..4)], forms[each(0..4)]) == ""
+  expect edits("a well-known b", each("a well-;known b", "a well-kn-;own b")) == ""
+}
+
+test "a hyphen that's added or removed within a line is a change" {
+  expect edits("I resign", "I re-sign") == "resign>re-sign"
+  expect edits("I re-si-;gn", "I resign") == "re-si- gn>resign"
+  expect edits("a -;b", "a b") == "->"
+  expect edits("a pre- b", "a preb") == "pre- b>preb"
+}
+
+test "a broken word that changes is reported whole, unless one half is on an unchanged line" {
+  expect edits("the con-;tent is", "the;context is") == "con- tent>context"
+  expect edits("the con-;tent is", "the con-;text is") == "tent>text"
+}
