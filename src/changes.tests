@@ -29,7 +29,7 @@ test "a short line between two changed ones has slid, and hasn't reflowed" {
 }
 
 test "words that reflow onto another page are counted" {
-  expect changes_between("a b c;1|head;d", "a;1|head;b c d")
+  expect changes_between("a b c;;1|head;;d", "a;;1|head;;b c d")
     == Changes { reflowed: [at(0, 0), at(1, 1)], carried: Map.of_pairs([((0, 1), 2)]) }
 }
 
@@ -42,4 +42,111 @@ test "an edit that covers several pages is told a page at a time" {
   expect changes_between("|a|b|", "w|x||y").words
       is [:added(_), :replaced(was, now), :removed(_), :added(_)]
     and (was.place, now.place) == (at(1, 0), at(1, 0))
+}
+
+type Measure = Int where 8 <= it <= 30
+type Depth = Int where 1 <= it <= 6
+data Layout { measure: Measure, depth: Depth, hyphenates: Bool }
+
+// Breaks words into lines, and lines into pages that have a running head and a page number.
+fn typeset(words: [Text], layout: Layout) -> Text {
+  var lines = List<Text>(), line = ""
+  for word in words {
+    room = layout.measure - line.size
+    if word.size <= room or line.is_empty() {
+      line += "{word} "
+    } else if layout.hyphenates and room >= 3 {
+      lines.push("{line}{word[..room - 1]}-")
+      line = "{word[room - 1..]} "
+    } else {
+      lines.push(replace(edit line, "{word} "))
+    }
+  }
+
+  var pages = List<Text>()
+  for body in (lines + [line]).chunks(layout.depth) {
+    pages.push("Head;;{body.join(";")}{";".repeat(layout.depth - body.size)};;#{pages.size + 1}")
+  }
+
+  pages.join("|")
+}
+
+// Returns the words that are said to be removed, and those that are said to be added.
+fn reported_words(changes: Changes) -> (List<Text>, List<Text>) {
+  var removed = List<Word>(), added = List<Word>()
+  for change in changes.words {
+    match change {
+      :removed(was) => removed += was.words
+      :added(now) => added += now.words
+      :replaced(was, now) => (removed, added) = (removed + was.words, added + now.words)
+    }
+  }
+
+  (removed.map(word => word.text()), added.map(word => word.text()))
+}
+
+fn is_furniture(word: Str) -> Bool { word == "Head" or word.starts_with("#") }
+
+type WordCount = Int where 1 <= it <= 80
+
+test "one correction is all that's reported, however the text then reflows" (
+  count: WordCount,
+  position: u8,
+  layout: Layout,
+  new_measure: Measure,
+) {
+  words = List.filled_by(count, index => "{index}{"abcd"[..index % 5]}{index}")
+  var corrected = copy words
+  corrected[Int(position) % count] = "FIXED"
+
+  // Pages are added if need be, so that both editions have the same heads and page numbers.
+  var old_text = typeset(words, layout)
+  var new_text = typeset(corrected, Layout { ..layout, measure: new_measure })
+  page_count = max(old_text.count("|"), new_text.count("|")) + 1
+  pad(edit old_text, page_count, layout.depth)
+  pad(edit new_text, page_count, layout.depth)
+
+  changes = changes_between(old_text, new_text)
+  (removed, added) = reported_words(changes)
+  expect removed.join("").replace("-", "") == words[Int(position) % count]
+  expect added.join("").replace("-", "") == "FIXED"
+  expect changes.moves.all(move => move.is_in_order)
+}
+
+fn pad(edit text: Text, page_count: Int, depth: Int) {
+  for number in text.count("|") + 2..=page_count { text += "|Head;{";".repeat(depth)};;#{number}" }
+}
+
+// With so few words, different lines often look alike.
+type Common = a | an | the | cannot
+
+test "no change of wording is passed off as movement" (
+  before: List<Common>,
+  edits: List<(u8, Common?)>,
+  old_layout: Layout,
+  new_measure: Measure,
+) {
+  var after = before
+  for (position, inserted) in edits.first_items(3) {
+    if inserted is some(word) {
+      after.insert(Int(position) % (after.size + 1), word)
+    } else if not after.is_empty() {
+      after.remove(Int(position) % after.size)
+    }
+  }
+
+  (old_words, new_words) = (before.map(word => copy word.name), after.map(word => copy word.name))
+  layout = Layout { ..old_layout, hyphenates: false }
+  changes = changes_between(
+    typeset(old_words, layout),
+    typeset(new_words, Layout { ..layout, measure: new_measure }),
+  )
+
+  (removed, added) = reported_words(changes)
+  expect (old_words + added).filter(word => not is_furniture(word)).sorted()
+    == (new_words + removed).filter(word => not is_furniture(word)).sorted()
+  if before != after {
+    expect (removed + added).any(word => not is_furniture(word))
+      or changes.moves.any(move => not move.is_in_order)
+  }
 }

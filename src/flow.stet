@@ -68,27 +68,16 @@ fn unpaired(lines: [BookLine], start: Int, end: Int) -> List<Int> {
   indexes
 }
 
-// Text flows past running heads, footnotes and page numbers without changing its order, so those
-// can't be fixed points. Returns the indexes in the new edition of the ones that haven't moved.
+// Furniture that hasn't moved can't be a fixed point, since text flows past it. Returns its indexes
+// in the new edition.
 fn fixed_furniture(pairing: Pairing) -> Set<Int> {
-  var furniture = Set<Int>(), first = 0
-  for page in pairing.after.chunks_by(line => line.place.page) {
-    foot = start_of_foot(page)
-    for at, line in page {
-      has_stayed = line.partner is some(index) and pairing.before[index].spot() == line.spot()
-      if has_stayed and (at == 0 or at >= foot) { furniture.add(first + at) }
+  var furniture = Set<Int>()
+  for new_index, now in pairing.after {
+    was = pairing.before[now.partner else continue]
+    if was.role is not :body and now.role is not :body and was.spot() == now.spot() {
+      furniture.add(new_index)
     }
-
-    first += page.size
   }
 
   furniture
-}
-
-// The foot is the page's last line, and any lines of smaller type that are directly above it.
-fn start_of_foot(page: [BookLine]) -> Int {
-  usual_size = page.map(each => each.line.size).sorted()[page.size / 2]
-  var start = page.size - 1
-  while start > 0 and page[start - 1].line.size < usual_size { start -= 1 }
-  start
 }

@@ -18,12 +18,12 @@ test "a line that stays or slides separates two passages" {
 }
 
 test "a passage runs on past a footnote, a page number and a running head" {
-  expect passages("a;b;c d;^note;1|head;e;f", "a;b;c;^note;1|head;d e;f") == "[2, 6]>[2, 6]"
+  expect passages("a;b;c d;_note;;1|head;;e;f", "a;b;c;_note;;1|head;;d e;f") == "[2, 6]>[2, 6]"
 }
 
 test "lines that were swapped are out of order, and lines that spilled aren't" {
   swapped = flow_of("a;b;c;d;e", "d;e;a;b;c")
   expect swapped.pairs.map(pair => pair.is_in_order) == [false, false, true, true, true]
-  spilled = flow_of("a;b;c;d;1|head;e;f", "x;y;a;b;1|head;c;d;e;f")
+  spilled = flow_of("a;b;c;d;;1|head;;e;f", "x;y;a;b;;1|head;;c;d;e;f")
   expect spilled.pairs.size == 6 and spilled.pairs.all(pair => pair.is_in_order)
 }

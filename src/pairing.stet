@@ -1,6 +1,7 @@
 // Pairs each line of the old edition with the line of the new one that looks exactly like it, if
 // there's one. A line that's left without a partner has changed, or has reflowed.
 import diff
+import ./furniture { Role }
 import ./lines { Line, Shape }
 import ./page { Page }
 
@@ -16,7 +17,7 @@ Place is Ordered
 
 // Lines that look alike have the same `shape_id`. `partner` is an index into the other edition's
 // lines.
-pub data BookLine { place: Place, line: Line, shape_id: Int, partner: Int? = none }
+pub data BookLine { place: Place, line: Line, role: Role, shape_id: Int, partner: Int? = none }
 
 // All the lines of each edition, in reading order.
 pub data Pairing { before: List<BookLine>, after: List<BookLine> }
@@ -26,10 +27,10 @@ pub fn pair_lines(before: [Page], after: [Page], changed_pages: [Int]) -> Pairin
   old_lines = book_lines(before, edit shapes)
   var pairing = Pairing { before: old_lines, after: book_lines(after, edit shapes) }
 
-  // The surest evidence goes first. Runs come before lines that are merely in the same spot, since
-  // a sliding listing often puts one closing brace just where another was.
+  // The surest evidence goes first. Runs come before body lines that are merely in the same spot,
+  // since a sliding listing often puts one closing brace just where another was.
   changed = Set.of(changed_pages)
-  pairing.pair_in_place(page => not changed.has(page))
+  pairing.pair_in_place(line => line.role is :margin or not changed.has(line.place.page))
   pairing.pair_runs()
   pairing.pair_in_place(_ => true)
   pairing.pair_anywhere()
@@ -39,10 +40,17 @@ pub fn pair_lines(before: [Page], after: [Page], changed_pages: [Int]) -> Pairin
 fn book_lines(pages: [Page], edit shapes: Map<Shape, Int>) -> List<BookLine> {
   var found = List<BookLine>()
   for page_index, glyphs in pages {
-    for index, line in lines.find(glyphs) {
+    page = lines.find(glyphs)
+    roles = furniture.roles(page)
+    for index, line in take page {
       unused_id = shapes.size
       shape_id = shapes.get_or_insert(line.shape(), unused_id)
-      found.push(BookLine { place: Place { page: page_index, line: index }, line, shape_id })
+      found.push(BookLine {
+        place: Place { page: page_index, line: index },
+        line,
+        role: roles[index],
+        shape_id,
+      })
     }
   }
 
@@ -61,14 +69,14 @@ fn Pairing.pair_if_free(edit self, old_index: Int, new_index: Int) {
   }
 }
 
-fn Pairing.pair_in_place(edit self, is_wanted_page: fn(Int) -> Bool) {
+fn Pairing.pair_in_place(edit self, is_wanted: fn(BookLine) -> Bool) {
   var by_spot = Map<(Int, Int, Int, Int), Int>()
   for index, line in @before {
-    if is_wanted_page(line.place.page) { by_spot[line.spot()] = index }
+    if is_wanted(line) { by_spot[line.spot()] = index }
   }
 
   for new_index in 0..@after.size {
-    if by_spot.get(@after[new_index].spot()) is some(old_index) {
+    if is_wanted(@after[new_index]) and by_spot.get(@after[new_index].spot()) is some(old_index) {
       @pair_if_free(old_index, new_index)
     }
   }

@@ -9,7 +9,10 @@ fn explained(old_text: Str, new_text: Str) -> List<Text> {
 }
 
 test "a correction is told apart from the lines that it pushes along" {
-  expect explained("head;teh cat;b;c;d;1|head;e;f;2|z", "head;the cat;sat;b;c;1|head;d;e;f;2|z")
+  expect explained(
+    "head;;teh cat;b;c;d;;1|head;;e;f;;;2|z",
+    "head;;the cat;sat;b;c;;1|head;;d;e;f;;2|z",
+  )
     == [
       "Page 1: words changed",
       `line 2: "teh" became "the"`,
@@ -18,12 +21,12 @@ test "a correction is told apart from the lines that it pushes along" {
       "old line 5 spilled onto page 2",
       "Page 2: text only moved",
       "line 2 came from page 1",
-      "lines 3-5 slid down 12",
+      "lines 3-4 slid down 12",
     ]
 }
 
 test "a paragraph that reflows over a page break" {
-  expect explained("a very long;b c;1|head;d e", "a long b;c d;1|head;e") == [
+  expect explained("a very long;b c;;1|head;;d e", "a long b;c d;;1|head;;e") == [
     "Page 1: words changed",
     `old line 1: removed "very"`,
     "lines 1-2 reflowed",
@@ -69,4 +72,31 @@ test "a line that moves by one unit, or onto a far page" {
     "Page 3: text only moved",
     "line 1 came from page 1",
   ]
+}
+
+table Piece | text: Str {
+  letter    | "a"
+  other     | "b"
+  hyphen    | "-"
+  space     | " "
+  nudge     | "~"
+  italic    | "/"
+  raised    | "^"
+  line      | ";"
+  page      | "|"
+}
+
+test "every changed page is explained, and no other" (before: List<Piece>, after: List<Piece>) {
+  old_text = before.map(piece => piece.text).join("")
+  new_text = after.map(piece => piece.text).join("")
+  changed = sheets.plan(resolved(old_text), resolved(new_text), 1).changed_pages
+  lines = explained(old_text, new_text)
+  headings = lines.filter(line => line.starts_with("Page ")).map(line => copy line.cut(':').0)
+  expect headings == changed.map(page => "Page {page + 1}")
+  expect lines.size >= 2 * changed.size
+}
+
+test "a line that jumps over the only other line has changed order" {
+  expect explained("one two three four;b", ";b;one two three four")[0]
+    == "Page 1: lines changed order"
 }
