@@ -87,7 +87,7 @@ fn Changes.add_reflow(edit self, paired: Pairing, comparison: Comparison) -> Lis
     if not edited.has(new_index) {
       if kept.all(word => word.old_line == old_index)
           and paired.before[old_index].shape_id == line.shape_id {
-        whole_lines.push(LinePair { old_index, new_index, is_in_order: true })
+        whole_lines.push(LinePair { old_index, new_index })
         continue
       }
 

@@ -18,12 +18,24 @@ test "a line that stays or slides separates two passages" {
 }
 
 test "a passage runs on past a footnote, a page number and a running head" {
-  expect passages("a;b;c d;_note;;1|head;;e;f", "a;b;c;_note;;1|head;;d e;f") == "[2, 6]>[2, 6]"
+  expect passages("head;;a;b;c d;_note;;1|head;;e;f", "head;;a;b;c;_note;;1|head;;d e;f")
+    == "[3, 7]>[3, 7]"
 }
 
 test "lines that were swapped are out of order, and lines that spilled aren't" {
   swapped = flow_of("a;b;c;d;e", "d;e;a;b;c")
   expect swapped.pairs.map(pair => pair.is_in_order) == [false, false, true, true, true]
-  spilled = flow_of("a;b;c;d;;1|head;;e;f", "x;y;a;b;;1|head;;c;d;e;f")
-  expect spilled.pairs.size == 6 and spilled.pairs.all(pair => pair.is_in_order)
+  spilled = flow_of("head;;a;b;c;d;;1|head;;e;f", "head;;x;y;a;b;;1|head;;c;d;e;f")
+  expect spilled.pairs.size == 9 and spilled.pairs.all(pair => pair.is_in_order)
+}
+
+test "a running head that changed is a passage of its own, and doesn't interrupt the body" {
+  expect passages("one;;a;b c|two;;d;e", "one;;a;b|one;;c d;e") == "[3]>[3] [2, 4]>[2, 4]"
+}
+
+test "a footnote may pass the body, but not another footnote" {
+  follows = flow_of("a;b;c;_one _two _three _four|d;e;f", "x;a;b|c;d;e;f;_one _two _three _four")
+  expect follows.pairs.size == 7 and follows.pairs.all(pair => pair.is_in_order)
+  swapped = flow_of("a;b;c;_p _q _r _s;_w _x _y _z;;1", "a;b;c;_w _x _y _z;_p _q _r _s;;1")
+  expect swapped.pairs.count(pair => not pair.is_in_order) == 1
 }

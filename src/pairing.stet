@@ -1,5 +1,6 @@
 // Pairs each line of the old edition with the line of the new one that looks exactly like it, if
-// there's one. A line that's left without a partner has changed, or has reflowed.
+// there's one. A line that's left without a partner has changed, or has reflowed. Only in the
+// margins can two partners look different.
 import diff
 import ./furniture { Role }
 import ./lines { Line, Shape }
@@ -31,6 +32,7 @@ pub fn pair_lines(before: [Page], after: [Page], changed_pages: [Int]) -> Pairin
   // since a sliding listing often puts one closing brace just where another was.
   changed = Set.of(changed_pages)
   pairing.pair_in_place(line => line.role is :margin or not changed.has(line.place.page))
+  pairing.pair_margins()
   pairing.pair_runs()
   pairing.pair_in_place(_ => true)
   pairing.pair_anywhere()
@@ -38,19 +40,16 @@ pub fn pair_lines(before: [Page], after: [Page], changed_pages: [Int]) -> Pairin
 }
 
 fn book_lines(pages: [Page], edit shapes: Map<Shape, Int>) -> List<BookLine> {
+  lines_by_page = pages.map(page => lines.find(page))
+  margins = furniture.margin_baselines(lines_by_page)
   var found = List<BookLine>()
-  for page_index, glyphs in pages {
-    page = lines.find(glyphs)
-    roles = furniture.roles(page)
+  for page_index, page in take lines_by_page {
+    roles = furniture.roles(page, margins)
     for index, line in take page {
       unused_id = shapes.size
       shape_id = shapes.get_or_insert(line.shape(), unused_id)
-      found.push(BookLine {
-        place: Place { page: page_index, line: index },
-        line,
-        role: roles[index],
-        shape_id,
-      })
+      place = Place { page: page_index, line: index }
+      found.push(BookLine { place, line, role: roles[index], shape_id })
     }
   }
 
@@ -69,17 +68,31 @@ fn Pairing.pair_if_free(edit self, old_index: Int, new_index: Int) {
   }
 }
 
-fn Pairing.pair_in_place(edit self, is_wanted: fn(BookLine) -> Bool) {
-  var by_spot = Map<(Int, Int, Int, Int), Int>()
+// Pairs lines that have the same key. No two lines of one edition do.
+fn Pairing.pair_by<K: Key + Copy + Owned>(edit self, key_of: fn(BookLine) -> K?) {
+  var by_key = Map<K, Int>()
   for index, line in @before {
-    if is_wanted(line) { by_spot[line.spot()] = index }
+    if key_of(line) is some(key) { by_key[key] = index }
   }
 
   for new_index in 0..@after.size {
-    if is_wanted(@after[new_index]) and by_spot.get(@after[new_index].spot()) is some(old_index) {
+    if key_of(@after[new_index]) is some(key) and by_key.get(key) is some(old_index) {
       @pair_if_free(old_index, new_index)
     }
   }
+}
+
+fn Pairing.pair_in_place(edit self, is_wanted: fn(BookLine) -> Bool) {
+  @pair_by(line => if is_wanted(line) { some(line.spot()) } else { none })
+}
+
+// A running head or a page number belongs to its page, even if it now says something else.
+fn Pairing.pair_margins(edit self) {
+  @pair_by(line => if line.role is :margin {
+    some((line.place.page, line.line.baseline))
+  } else {
+    none
+  })
 }
 
 fn Pairing.pair_runs(edit self) {

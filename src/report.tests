@@ -26,10 +26,10 @@ test "a correction is told apart from the lines that it pushes along" {
 }
 
 test "a paragraph that reflows over a page break" {
-  expect explained("a very long;b c;;1|head;;d e", "a long b;c d;;1|head;;e") == [
+  expect explained("head;;a very long;b c;;1|head;;d e", "head;;a long b;c d;;1|head;;e") == [
     "Page 1: words changed",
-    `old line 1: removed "very"`,
-    "lines 1-2 reflowed",
+    `old line 2: removed "very"`,
+    "lines 2-3 reflowed",
     "Page 2: text only moved",
     "line 2 reflowed",
     "1 word moved back to page 1",

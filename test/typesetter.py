@@ -2,6 +2,7 @@
 
 To remake the sample books: python3 test/typesetter.py examples/first.txt examples/first.book
 """
+import functools
 import struct
 import sys
 import zlib
@@ -23,6 +24,7 @@ def varint(number):
     return bytes(out + bytes([number]))
 
 
+@functools.cache
 def signed(number):
     return varint(2 * number if number >= 0 else -2 * number - 1)
 
@@ -31,6 +33,7 @@ def block(contents):
     return varint(len(contents)) + contents
 
 
+@functools.cache
 def word_width(word):
     return sum(width(letter) for letter in word.lstrip("/"))
 

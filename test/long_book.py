@@ -1,0 +1,94 @@
+#!/usr/bin/env python3
+"""Runs the built program on a book of over 1,000 pages, whose corrections are known."""
+import copy
+import os
+import random
+import re
+import struct
+import subprocess
+import sys
+import time
+import zlib
+
+sys.dont_write_bytecode = True
+from typesetter import block, encode, paginate, varint
+
+MEASURE, DEPTH, PAGES_PER_SHEET = 36000, 40, 16
+rng = random.Random(1)
+vocabulary = ["".join(rng.choices("etaoinshrdlumw", k=rng.randint(1, 9))) for _ in range(5000)]
+frequency = [1 / rank for rank in range(1, len(vocabulary) + 1)]
+
+
+def chapter(number):
+    words = rng.choices(vocabulary, frequency, k=14000)
+    cuts = [0] + sorted(rng.sample(range(1, len(words)), 150)) + [len(words)]
+    return f"Chapter {number}", [" ".join(words[a:b]) for a, b in zip(cuts, cuts[1:])]
+
+
+def compare(name, old_pages, new_pages):
+    """Checks the changed pages and the replacements against plain sets. Returns the report."""
+    with open("new.book", "wb") as book:
+        book.write(encode(new_pages, backwards=True))
+    start = time.time()
+    command = [os.environ["PROGRAM"], "compare", "old.book", "new.book", "-o", "out.redo"]
+    report = subprocess.run(command, check=True, capture_output=True, text=True).stdout
+    print(f"{name}: {len(old_pages)} and {len(new_pages)} pages in {time.time() - start:.1f} s")
+
+    def page_at(pages, index):
+        return pages[index] if index < len(pages) else []
+
+    count = max(len(old_pages), len(new_pages))
+    changed = [i for i in range(count) if set(page_at(old_pages, i)) != set(page_at(new_pages, i))]
+    assert [int(n) - 1 for n in re.findall(r"^Page (\d+):", report, re.M)] == changed
+
+    sheets = sorted({index // PAGES_PER_SHEET for index in changed})
+    sheets = [sheet for sheet in sheets if sheet * PAGES_PER_SHEET < len(new_pages)]
+    header = encode([], backwards=True)[:-5]  # The signature and the font table.
+    expected = b"REDO" + header[4:] + struct.pack(">H", PAGES_PER_SHEET)
+    expected += varint(len(new_pages)) + varint(len(sheets))
+    for sheet in sheets:
+        pages = [page_at(new_pages, sheet * PAGES_PER_SHEET + i) for i in range(PAGES_PER_SHEET)]
+        expected += varint(sheet + 1) + encode(pages, backwards=True)[len(header) : -4]
+    with open("out.redo", "rb") as saved:
+        assert saved.read() == expected + struct.pack(">I", zlib.crc32(expected))
+    return report
+
+
+def changed_words(report):
+    """Returns the words of the body that are said to be removed, and those said to be added."""
+    removed = re.findall(r'(?:removed "(.*)"|"(.*)" became ".*"(?!, now on).*)$', report, re.M)
+    added = re.findall(r'(?:added "(.*)"|" became "(.*)"(?!, now on).*)$', report, re.M)
+
+    # When a chapter grows by a page, running heads and page numbers really do change.
+    def body_words(matches):
+        words = " ".join(one + other for one, other in matches).split()
+        return sorted(word for word in words if word != "Chapter" and not word.isdigit())
+
+    return body_words(removed), body_words(added)
+
+
+first = [chapter(number) for number in range(1, 46)]
+old_pages = paginate(first, MEASURE, DEPTH)
+assert len(old_pages) > 1000
+with open("old.book", "wb") as book:
+    book.write(encode(old_pages))
+
+report = compare("other commands", old_pages, old_pages)
+assert report == "No page looks different.\nNo sheet has to be remade.\n"
+
+second, removed, added = copy.deepcopy(first), [], []
+for _, paragraphs in rng.sample(second, 20):
+    for index in rng.sample(range(len(paragraphs)), 10):
+        words = paragraphs[index].split()
+        at = rng.randrange(len(words))
+        removed.append(words[at])
+        words[at] = "CORRECTION" * rng.randint(1, 3)
+        added.append(words[at])
+        paragraphs[index] = " ".join(words)
+
+for name, measure in [("corrections", MEASURE), ("every line reflowed", MEASURE - 1500)]:
+    report = compare(name, old_pages, paginate(second, measure, DEPTH))
+    assert changed_words(report) == (sorted(removed), sorted(added))
+    assert "order" not in report
+
+compare("another book", old_pages, paginate([chapter(n) for n in range(1, 41)], MEASURE, DEPTH))
