@@ -22,18 +22,20 @@ pub fn find(page: Page) -> List<Line> {
   var glyphs = page.sorted_by(glyph => glyph.mark)
   glyphs.dedup_by(glyph => glyph.mark)
 
-  var lines = List<Line>(), rows = List<Row>()
-  for run in glyphs.chunks_by(glyph => glyph.mark.y) {
-    row = row_of(run)
-    if not rows.is_empty() and not is_on_same_line(main_row(rows), row) {
-      lines.push(line_of(rows))
-      rows.clear()
+  rows = glyphs.chunks_by(glyph => glyph.mark.y).map(row_of)
+  var lines = List<Line>(), start = 0
+  while start < rows.size {
+    // The row with the largest type, and then the most letters, gives a line its baseline.
+    var main = rows[start], end = start + 1
+    while rows.get(end) is some(row) and is_on_same_line(main, row) {
+      if (row.size, row.glyphs.size) > (main.size, main.glyphs.size) { main = row }
+      end += 1
     }
 
-    rows.push(row)
+    lines.push(line_of(rows[start..end], main))
+    start = end
   }
 
-  if not rows.is_empty() { lines.push(line_of(rows)) }
   lines
 }
 
@@ -48,16 +50,10 @@ fn is_on_same_line(above: Row, below: Row) -> Bool {
   4 * (below.y - above.y) < 3 * min(above.size, below.size)
 }
 
-// The row that gives a line its baseline.
-fn main_row(rows: [Row]) -> Row {
-  rows.max_by(row => (row.size, row.glyphs.size)) else panic("a line has a row")
-}
-
-fn line_of(rows: [Row]) -> Line {
+fn line_of(rows: [Row], main: Row) -> Line {
   var glyphs = List<Glyph>()
   for row in rows { glyphs.extend(row.glyphs) }
   glyphs.sort_by(glyph => glyph.mark.x)
-  main = main_row(rows)
   Line { baseline: main.y, size: main.size, glyphs }
 }
 

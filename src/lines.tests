@@ -46,3 +46,9 @@ test "every mark is in exactly one line" (steps: List<(i8, i8, Bool)>) {
   marks.dedup()
   expect lines_in(commands).flat_map(line => line.glyphs.map(glyph => glyph.mark)).sorted() == marks
 }
+
+test "a line with very many baselines is found quickly" {
+  commands = select(0) + (put('a') + down(1)).repeat(100_000)
+  found = find(resolve(font_table.read_table(font(0, "Huge", 1 << 30)), commands))
+  expect found.map(line => line.glyphs.size) == [100_000]
+}
