@@ -12,3 +12,15 @@
 4. A word that I changed is never passed off as text that only moved, and every changed page comes with a reason.
 5. A damaged book is refused, and is never compared as if it were sound.
 6. My two editions are never overwritten, and I never get half a file of replacements.
+
+## Other rules
+- A letter that's struck twice in the same place is one mark.
+- Pages are compared by their position in the book. Past the end of an edition the paper is blank, so adding a blank page changes no page. A sheet that only the new edition has is made even if it's blank.
+- A sheet holds from 1 to 65,535 pages, which is what the file of replacements can record.
+- If nothing has to be remade, `--out` still writes a file, with no sheets, so that an older one isn't sent by mistake.
+- A line is the marks on one baseline, with any that are nearer to it than three quarters of the smaller type's size. Columns side by side are read as one line. Running heads and page numbers count as lines.
+- A gap of a sixth of the font's size or more ends a word. Punctuation is part of its word.
+- A word has changed if its letters, their fonts or their height above the baseline have. Other spacing, or a hyphen at the end of a line, only makes its line "reflowed".
+- A running head or a page number is a line on a baseline where most of the book's lines come first or last on their page, and are set apart from the rest. It's compared with the one on the same page, so a head that now names another chapter is changed words.
+- Text may flow past heads, page numbers and footnotes, which are the smaller type that ends a page. Whole lines that pass any other line, such as a caption, are "out of order". Single words that do are reported as removed and added, and so is a lone line of fewer than four words.
+- A word that changes and lands on another page is reported on both pages.
