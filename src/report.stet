@@ -146,23 +146,27 @@ fn reflow_notes(changes: Changes) -> List<Note> {
   notes
 }
 
+// Lists the changed pages, and the sheets to remake and to drop.
 pub fn summary(plan: Plan, old_page_count: Size, new_page_count: Size) -> Text {
   var text = ""
   if old_page_count != new_page_count {
-    text += "The book had {old_page_count.with_noun("page")}, and now has {new_page_count.with_commas()}.\n"
+    had = old_page_count.with_noun("page")
+    text += "The book had {had}, and now has {new_page_count.with_commas()}.\n"
   }
 
-  text += match plan.changed_pages.size {
-    0 => "No page looks different.\n"
-    1 => "1 page looks different: {ranges(plan.changed_pages)}.\n"
-    else => "{plan.changed_pages.size.with_commas()} pages look different: {ranges(plan.changed_pages)}.\n"
-  }
-
-  total = sheets.sheet_count(new_page_count, plan.pages_per_sheet)
-  text += if plan.remake.is_empty() {
-    "No sheet has to be remade.\n"
+  if plan.changed_pages.is_empty() {
+    text += "No page looks different.\n"
   } else {
-    "Remake {plan.remake.size.with_commas()} of {total.with_noun("sheet")}:\n{sheet_list(plan.remake, plan)}"
+    subject = plan.changed_pages.size.with_noun("page looks", "pages look")
+    text += "{subject} different: {ranges(plan.changed_pages)}.\n"
+  }
+
+  if plan.remake.is_empty() {
+    text += "No sheet has to be remade.\n"
+  } else {
+    total = sheets.sheet_count(new_page_count, plan.pages_per_sheet)
+    text += "Remake {plan.remake.size.with_commas()} of {total.with_noun("sheet")}:\n"
+    text += sheet_list(plan.remake, plan)
   }
 
   if not plan.drop.is_empty() {
