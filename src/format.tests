@@ -50,3 +50,13 @@ test "a file of replacements, worked by hand" {
   expect decode_replacements(file[..file.size - 1]) fails :bad_checksum
   expect decode_book(file) fails :not_a_book
 }
+
+test "a file of replacements with bytes missing or left over is refused" {
+  expect decode_replacements(sample()) fails :not_a_book
+  expect decode_replacements(with_checksum([
+    'R', 'E', 'D', 'O', 1, 0, 0, 2, 1, 1,
+  ])) fails :bad_length
+  expect decode_replacements(with_checksum([
+    'R', 'E', 'D', 'O', 1, 0, 0, 2, 1, 0, 0,
+  ])) fails :bad_length
+}

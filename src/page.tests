@@ -82,3 +82,11 @@ test "letters land where a simple model puts them" (steps: List<Step>) {
   model.follow(steps, 0, 0)
   expect listed(run(model.commands)) == model.marks
 }
+
+test "a letter has to be a Unicode character" {
+  expect run([1, 0, 6, 0x80, 0xb0, 3]) fails BadCommand { offset: 2, problem: :unknown_letter }
+  expect run([1, 0, 6, 0xe1, 0x80, 0x80, 0x80, 0x10]) fails BadCommand {
+    offset: 2,
+    problem: :bad_operand,
+  }
+}

@@ -27,3 +27,9 @@ test "a file of replacements has to hold whole sheets of the book, in order" {
     reason: "page 4, byte 0: there's no such command",
   }
 }
+
+test "a file of replacements that's cut short is refused" {
+  expect read(file_with(1, [1], [[]])[..12]) fails Invalid {
+    reason: "its checksum is wrong, so it's damaged or cut short",
+  }
+}

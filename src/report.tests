@@ -66,6 +66,7 @@ test "lines that changed order are never said to have only moved" {
 
 test "a line that moves by one unit, or onto a far page" {
   expect explained("a b", "~a b") == ["Page 1: text only moved", "line 1 slid right 1"]
+  expect explained("~a b", ";a b")[1] == "line 1 slid down 12 and left 1"
   expect explained("a b", "||a b") == [
     "Page 1: text only moved",
     "old line 1 moved on to page 3",
