@@ -94,27 +94,44 @@ test "one correction is all that's reported, however the text then reflows" (
   position: u8,
   layout: Layout,
   new_measure: Measure,
+  is_padded: Bool,
 ) {
   words = List.filled_by(count, index => "{index}{"abcd"[..index % 5]}{index}")
   var corrected = copy words
   corrected[Int(position) % count] = "FIXED"
 
-  // Pages are added if need be, so that both editions have the same heads and page numbers.
   var old_text = typeset(words, layout)
   var new_text = typeset(corrected, Layout { ..layout, measure: new_measure })
-  page_count = max(old_text.count("|"), new_text.count("|")) + 1
-  pad(edit old_text, page_count, layout.depth)
-  pad(edit new_text, page_count, layout.depth)
+  if is_padded {
+    pad(edit old_text, page_count(new_text), layout.depth)
+    pad(edit new_text, page_count(old_text), layout.depth)
+  }
 
   changes = changes_between(old_text, new_text)
   (removed, added) = reported_words(changes)
-  expect removed.join("").replace("-", "") == words[Int(position) % count]
-  expect added.join("").replace("-", "") == "FIXED"
+  expect body_letters(removed) == words[Int(position) % count]
+  expect body_letters(added) == "FIXED"
+  expect removed.filter(is_furniture) == extra_furniture(old_text, new_text)
+  expect added.filter(is_furniture) == extra_furniture(new_text, old_text)
   expect changes.moves.all(move => move.is_in_order)
 }
 
-fn pad(edit text: Text, page_count: Int, depth: Int) {
-  for number in text.count("|") + 2..=page_count { text += "|Head;{";".repeat(depth)};;#{number}" }
+fn body_letters(words: [Text]) -> Text {
+  words.filter(word => not is_furniture(word)).join("").replace("-", "")
+}
+
+fn page_count(text: Str) -> Int { text.count("|") + 1 }
+
+// The heads and numbers of the pages that `text` has, and `other` hasn't.
+fn extra_furniture(text: Str, other: Str) -> List<Text> {
+  var words = List<Text>()
+  for number in page_count(other) + 1..=page_count(text) { words += ["Head", "#{number}"] }
+  words
+}
+
+// Adds pages that have only a head and a number.
+fn pad(edit text: Text, last_page: Int, depth: Int) {
+  for number in page_count(text) + 1..=last_page { text += "|Head;{";".repeat(depth)};;#{number}" }
 }
 
 // With so few words, different lines often look alike.

@@ -1,6 +1,6 @@
 // Follows the text through both editions. Paired lines of the body that keep their order are its
 // fixed points. The unpaired lines between two of those are a passage, which has to be compared
-// word by word.
+// word by word. Any running heads and page numbers among them are a second passage.
 import diff
 import ./pairing { BookLine, Pairing }
 
@@ -51,11 +51,22 @@ fn passages_between(pairing: Pairing, fixed_points: [LinePair]) -> List<Passage>
   for end in fixed_points + [ends] {
     before = unpaired(pairing.before, start.old_index, end.old_index)
     after = unpaired(pairing.after, start.new_index, end.new_index)
-    if not (before.is_empty() and after.is_empty()) { passages.push(Passage { before, after }) }
+    passages += Passage { before, after }.split(pairing, line => line.is_surely_margin)
     start = end
   }
 
   passages
+}
+
+// Returns a passage of the lines that aren't set aside, and then one of those that are. It leaves
+// out either if it would be empty.
+fn Passage.split(self, pairing: Pairing, is_aside: fn(BookLine) -> Bool) -> List<Passage> {
+  parts = [false, true].map(wanted => Passage {
+    before: @before.filter(index => is_aside(pairing.before[index]) == wanted),
+    after: @after.filter(index => is_aside(pairing.after[index]) == wanted),
+  })
+
+  parts.filter(part => not (part.before.is_empty() and part.after.is_empty()))
 }
 
 fn unpaired(lines: [BookLine], start: Int, end: Int) -> List<Int> {

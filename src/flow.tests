@@ -39,3 +39,10 @@ test "a footnote may pass the body, but not another footnote" {
   swapped = flow_of("a;b;c;_p _q _r _s;_w _x _y _z;;1", "a;b;c;_w _x _y _z;_p _q _r _s;;1")
   expect swapped.pairs.count(pair => not pair.is_in_order) == 1
 }
+
+test "heads and page numbers that only one edition has don't interrupt the body" {
+  expect passages("head;;a;b c;;1", "head;;a;b;;1|head;;c;;;2") == "[2]>[2, 5] []>[4, 6]"
+
+  // A chapter's first page has no head, and here it comes a page later.
+  expect passages("one;;a;b c|;;d;e", "one;;a;b|one;;c|;;d;e") == "[2]>[2, 4] []>[3]"
+}

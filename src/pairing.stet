@@ -18,7 +18,14 @@ Place is Ordered
 
 // Lines that look alike have the same `shape_id`. `partner` is an index into the other edition's
 // lines.
-pub data BookLine { place: Place, line: Line, role: Role, shape_id: Int, partner: Int? = none }
+pub data BookLine {
+  place: Place,
+  line: Line,
+  role: Role,
+  shape_id: Int,
+  partner: Int? = none,
+  is_surely_margin: Bool = false,  // if so, it's never taken for text of the body that moved
+}
 
 // All the lines of each edition, in reading order.
 pub data Pairing { before: List<BookLine>, after: List<BookLine> }
@@ -27,6 +34,8 @@ pub fn pair_lines(before: [Page], after: [Page], changed_pages: [Int]) -> Pairin
   var shapes = Map<Shape, Int>()
   old_lines = book_lines(before, edit shapes)
   var pairing = Pairing { before: old_lines, after: book_lines(after, edit shapes) }
+  confirm_margins(edit pairing.before, pairing.after)
+  confirm_margins(edit pairing.after, pairing.before)
 
   // The surest evidence goes first. Runs come before body lines that are merely in the same spot,
   // since a sliding listing often puts one closing brace just where another was.
@@ -56,6 +65,21 @@ fn book_lines(pages: [Page], edit shapes: Map<Shape, Int>) -> List<BookLine> {
   found
 }
 
+// In one edition, a paragraph of one line can pass for a head or a page number. It's surely one if
+// the other edition has a margin on that baseline too, or has nothing on that page.
+fn confirm_margins(edit ours: List<BookLine>, theirs: [BookLine]) {
+  var margins = Set<Int>(), inked_pages = Set<Int>()
+  for line in theirs {
+    inked_pages.add(line.place.page)
+    if line.role is :margin { margins.add(line.line.baseline) }
+  }
+
+  for edit line in ours {
+    line.is_surely_margin = line.role is :margin
+      and (margins.has(line.line.baseline) or not inked_pages.has(line.place.page))
+  }
+}
+
 // Two lines with the same spot are the same marks on the same page.
 pub fn BookLine.spot(self) -> (Int, Int, Int, Int) {
   (@place.page, @line.baseline, @line.left(), @shape_id)
@@ -65,6 +89,15 @@ fn Pairing.pair_if_free(edit self, old_index: Int, new_index: Int) {
   if @before[old_index].partner is none and @after[new_index].partner is none {
     @before[old_index].partner = new_index
     @after[new_index].partner = old_index
+  }
+}
+
+// A heading that was cut can look just like a new page's running head.
+fn Pairing.pair_as_moved(edit self, old_index: Int, new_index: Int) {
+  was = @before[old_index]
+  now = @after[new_index]
+  if was.role == now.role or not (was.is_surely_margin or now.is_surely_margin) {
+    @pair_if_free(old_index, new_index)
   }
 }
 
@@ -100,7 +133,7 @@ fn Pairing.pair_runs(edit self) {
   for run in changes.chunks_by(change => change is :same(_, _)) {
     if run.size < convincing_run { continue }
     for change in run {
-      if change is :same(old_index, new_index) { @pair_if_free(old_index, new_index) }
+      if change is :same(old_index, new_index) { @pair_as_moved(old_index, new_index) }
     }
   }
 }
@@ -122,7 +155,7 @@ fn Pairing.pair_anywhere(edit self) {
   }
 
   for (old_index, new_index) in proposed {
-    if @is_convincing(old_index, new_index) { @pair_if_free(old_index, new_index) }
+    if @is_convincing(old_index, new_index) { @pair_as_moved(old_index, new_index) }
   }
 }
 

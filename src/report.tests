@@ -101,3 +101,38 @@ test "a line that jumps over the only other line has changed order" {
   expect explained("one two three four;b", ";b;one two three four")[0]
     == "Page 1: lines changed order"
 }
+
+test "a word may be broken over onto a page that only one edition has" {
+  short = "Pumps;;a;the compressor;;1"
+  long = "Pumps;;a;the com-;;1|Pumps;;pressor;;;2"
+  expect explained(short, long) == [
+    "Page 1: text only moved",
+    "line 3 reflowed",
+    "1 word spilled onto page 2",
+    "Page 2: words changed",
+    `line 1: added "Pumps"`,
+    "line 2 reflowed",
+    `line 3: added "2"`,
+  ]
+
+  expect explained(long, short) == [
+    "Page 1: text only moved",
+    "line 3 reflowed",
+    "Page 2: words changed",
+    `old line 1: removed "Pumps"`,
+    `old line 3: removed "2"`,
+    "1 word moved back to page 1",
+  ]
+}
+
+test "a word that's cut isn't said to have moved into a new page's head or number" {
+  expect explained("Pumps;;a;see figure 2;;1", "Pumps;;a;see;;1|Pumps;;figure;;;2")
+    .has(`old line 3: removed "2"`)
+  expect explained("Pumps;;a;Pumps;leak;;1", "Pumps;;x;y;a;;1|Pumps;;leak;;;;2")
+    .has(`old line 3: removed "Pumps"`)
+}
+
+test "a last paragraph that only one edition sets apart is still compared as text" {
+  expect explained("a;b;;the end", "a;b;;the;end")
+    == ["Page 1: text only moved", "lines 3-4 reflowed"]
+}
