@@ -136,3 +136,8 @@ test "a last paragraph that only one edition sets apart is still compared as tex
   expect explained("a;b;;the end", "a;b;;the;end")
     == ["Page 1: text only moved", "lines 3-4 reflowed"]
 }
+
+test "a line that now ends at a word's own hyphen has only reflowed" {
+  expect explained("both 32- and 64-bit", "both 32-;and 64-bit")
+    == ["Page 1: text only moved", "lines 1-2 reflowed"]
+}

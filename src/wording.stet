@@ -15,29 +15,63 @@ pub data KeptWord { old_line: Int, new_line: Int }
 
 pub data Comparison { edits: List<Edit> = [], kept: List<KeptWord> = [] }
 
-// A whole word. It has several parts if it was broken by a hyphen at the end of a line.
-data Token { parts: List<PlacedWord> }
+// A word as it's printed, which may be only a part of what was typed.
+data Part { placed: PlacedWord, ends_line: Bool }
 
+// Parts that are compared as one. Each but the last ends in a hyphen.
+data Token { parts: List<Part> }
+
+// Neighboring parts that have no match in the other edition.
+data Unmatched { before: List<Part> = [], after: List<Part> = [] }
+
+// At the end of a line, the "32-" of "32- and 64-bit" looks like half of a broken word. So a part
+// that ends in a hyphen is first taken along with the next, wherever it stands. That gives the same
+// tokens however the lines are broken.
 pub fn compare(pairing: Pairing, passage: Passage) -> Comparison {
-  before = tokens_in(pairing.before, passage.before)
-  after = tokens_in(pairing.after, passage.after)
-  var comparison = Comparison {}, pending = Edit {}
+  before = tokens_of(parts_in(pairing.before, passage.before), _ => false)
+  after = tokens_of(parts_in(pairing.after, passage.after), _ => false)
+  var comparison = Comparison {}
+  comparison.add_matches(before, after, (edit found, unmatched) => found.look_closer(unmatched))
+  comparison
+}
+
+// Compares again, a word at a time, what only differs when it's taken together. A hyphen ends its
+// word if either edition has it before a space.
+fn Comparison.look_closer(edit self, unmatched: Unmatched) {
+  endings = Set.of(
+    (unmatched.before + unmatched.after)
+      .filter(part => ends_in_hyphen(part.placed.word) and not part.ends_line)
+      .map(part => part.placed.word)
+  )
+  if endings.is_empty() { return @add_edit(unmatched) }
+
+  before = tokens_of(unmatched.before, word => endings.has(word))
+  after = tokens_of(unmatched.after, word => endings.has(word))
+  @add_matches(before, after, (edit found, rest) => found.add_edit(rest))
+}
+
+fn Comparison.add_matches(
+  edit self,
+  before: [Token],
+  after: [Token],
+  add_unmatched: fn(edit Comparison, Unmatched),
+) {
+  var pending = Unmatched {}
   for change in diff.items(before.map(token => token.key()), after.map(token => token.key())) {
     match change {
-      :removed(at) => pending.removed += before[at].parts
-      :added(at) => pending.added += after[at].parts
+      :removed(at) => pending.before += before[at].parts
+      :added(at) => pending.after += after[at].parts
       :same(old_at, new_at) => if before[old_at].is_spelled_as(after[new_at]) {
-        comparison.add_edit(replace(edit pending, Edit {}))
-        comparison.keep(before[old_at], after[new_at])
+        add_unmatched(edit self, replace(edit pending, Unmatched {}))
+        @keep(before[old_at], after[new_at])
       } else {
-        pending.removed += before[old_at].parts
-        pending.added += after[new_at].parts
+        pending.before += before[old_at].parts
+        pending.after += after[new_at].parts
       }
     }
   }
 
-  comparison.add_edit(pending)
-  comparison
+  add_unmatched(edit self, pending)
 }
 
 // Every part of each token is recorded, so that no line is left unexplained.
@@ -47,19 +81,34 @@ fn Comparison.keep(edit self, was: Token, now: Token) {
   }
 }
 
-fn Comparison.add_edit(edit self, take change: Edit) {
-  if not (change.removed.is_empty() and change.added.is_empty()) { @edits.push(change) }
+fn Comparison.add_edit(edit self, unmatched: Unmatched) {
+  if unmatched.before.is_empty() and unmatched.after.is_empty() { return }
+  @edits.push(Edit {
+    removed: unmatched.before.map(part => part.placed),
+    added: unmatched.after.map(part => part.placed),
+  })
 }
 
-fn tokens_in(lines: [BookLine], indexes: [Int]) -> List<Token> {
-  var tokens = List<Token>(), is_broken = false
+fn parts_in(lines: [BookLine], indexes: [Int]) -> List<Part> {
+  var parts = List<Part>()
   for line in indexes {
     words = lines[line].line.words()
-    for at, word in words {
-      if not is_broken { tokens.push(Token { parts: [] }) }
-      tokens[tokens.size - 1].parts.push(PlacedWord { word, line })
-      is_broken = at == words.size - 1 and ends_in_hyphen(word)
+    last = words.size - 1
+    for at, word in take words {
+      parts.push(Part { placed: PlacedWord { word, line }, ends_line: at == last })
     }
+  }
+
+  parts
+}
+
+// A part that ends in a hyphen is joined to the next, unless it `is_whole`.
+fn tokens_of(take parts: List<Part>, is_whole: fn(Word) -> Bool) -> List<Token> {
+  var tokens = List<Token>(), runs_on = false
+  for part in take parts {
+    if not runs_on { tokens.push(Token { parts: [] }) }
+    runs_on = ends_in_hyphen(part.placed.word) and not is_whole(part.placed.word)
+    tokens[tokens.size - 1].parts.push(part)
   }
 
   tokens
@@ -72,23 +121,23 @@ fn is_hyphen(letter: Letter) -> Bool { letter.char is '-' | '\u{2010}' }
 
 // Stays the same wherever the word is broken.
 fn Token.key(self) -> List<Letter> {
-  @parts.flat_map(part => part.word.letters.filter(letter => not is_hyphen(letter)))
+  @parts.flat_map(part => part.placed.word.letters.filter(letter => not is_hyphen(letter)))
 }
 
 // If the token has fewer parts than that, this is the line of its last.
-fn Token.line_of(self, part: Int) -> Int { @parts[min(part, @parts.size - 1)].line }
+fn Token.line_of(self, part: Int) -> Int { @parts[min(part, @parts.size - 1)].placed.line }
 
-// A hyphen at a break may or may not belong to the word, as in "well-known" and "compar-ison". Any
-// other hyphen has to be in both.
+// A hyphen at a break may be the typesetter's, may be inside a word or may end one, as in
+// "compar-ison", "well-known" and "32- and". Any other hyphen or space has to be in both.
 fn Token.is_spelled_as(self, other: Token) -> Bool {
   (ours, theirs) = (@letters(), other.letters())
   var i = 0, j = 0
   while i < ours.size or j < theirs.size {
-    if ours.get(i) is some(one) and theirs.get(j)?.letter == one.letter {
+    if ours.get(i) is some(one) and theirs.get(j) is some(twin) and one.may_be(twin) {
       (i, j) = (i + 1, j + 1)
-    } else if ours.get(i)?.is_at_break == true {
+    } else if ours.get(i)?.gap == :line_break {
       i += 1
-    } else if theirs.get(j)?.is_at_break == true {
+    } else if theirs.get(j)?.gap == :line_break {
       j += 1
     } else {
       return false
@@ -98,13 +147,22 @@ fn Token.is_spelled_as(self, other: Token) -> Bool {
   true
 }
 
-data TokenLetter { letter: Letter, is_at_break: Bool }
+// What comes between a letter and the next in its token.
+type Gap = nothing | space | line_break
+
+data TokenLetter { letter: Letter, gap: Gap = :nothing }
+
+fn TokenLetter.may_be(self, other: TokenLetter) -> Bool {
+  @letter == other.letter and (@gap == other.gap or @gap is :line_break or other.gap is :line_break)
+}
 
 fn Token.letters(self) -> List<TokenLetter> {
   var letters = List<TokenLetter>()
-  for part in @parts {
-    if edit letters.last() is some(hyphen) { hyphen.is_at_break = true }
-    for letter in part.word.letters { letters.push(TokenLetter { letter, is_at_break: false }) }
+  for at, part in @parts {
+    for letter in part.placed.word.letters { letters.push(TokenLetter { letter }) }
+    if at < @parts.size - 1 {
+      letters[letters.size - 1].gap = if part.ends_line { :line_break } else { :space }
+    }
   }
 
   letters

@@ -47,3 +47,66 @@ test "a broken word that changes is reported whole, unless one half is on an unc
   expect edits("the con-;tent is", "the;context is") == "con- tent>context"
   expect edits("the con-;tent is", "the con-;text is") == "tent>text"
 }
+
+test "a word that ends in its own hyphen hasn't changed when a line comes to end there" {
+  forms = [
+    "both 32- and 64-bit",
+    "both 32-;and 64-bit",
+    "both 32-|and 64-;bit",
+    "both 32- a-;nd 64-bit",
+    "both 3-;2- and 64-bit",
+    "both 3-;2-;and 64-bit",
+  ]
+
+  expect edits(forms[each(0..6)], forms[each(0..6)]) == ""
+  expect edits("8-;and 16- and 32-bit", "8- and 16-;and 32-bit") == ""
+  expect edits("pre- or prefix", "pre-;or pre-;fix") == ""
+}
+
+test "a word that ends in its own hyphen is told apart from the next, when one of them changes" {
+  expect edits(each("32- and 64", "32-;and 64"), "32- or 64") == "and>or"
+  expect edits("32- and 64", "32-;or 64") == "and>or"
+  expect edits("32- and 64", "16- and 64") == "32->16-"
+  expect edits("32- and 64", "32 and 64") == "32->32"
+  expect edits("32- and 64", "and 64") == "32->"
+  expect edits("8- 16- and 64", "8-;16-;or 64") == "and>or"
+}
+
+// What can stand between two letters, and each thing that the author may have typed there.
+table Joint   | printed: Str | typed: Str {
+  nothing     | ""           | ""
+  space       | " "          | " "
+  new_line    | ";"          | " "
+  hyphen      | "-"          | "-"
+  own_hyphen  | "- "         | "- "
+  broken      | "-;"         | ",-,- "
+  dash        | "--"         | "--"
+  own_dash    | "-- "        | "-- "
+  broken_dash | "--;"        | "-,--,-- "
+}
+
+fn may_be_alike(one: Joint, other: Joint) -> Bool {
+  one.typed.split(',').any(typed => other.typed.split(',').has(typed))
+}
+
+type Joints = List<(Joint, Joint)> where it.size <= 4
+
+fn expect_edits_only_if_retyped(joints: [(Joint, Joint)]) {
+  // The new edition is kerned, so that no line is paired whole.
+  var old_text = "ab", new_text = "a~b"
+  for at, (was, now) in joints {
+    old_text += "{was.printed}{at}x"
+    new_text += "{now.printed}{at}~x"
+  }
+
+  expect edits(old_text, new_text).is_empty() == joints.all(((was, now)) => may_be_alike(was, now))
+}
+
+test "each way to join two letters is told from every other, unless it may have been typed alike" {
+  expect_edits_only_if_retyped([(each(Joint.all), each(Joint.all))])
+}
+
+test "words have changed exactly when they can't have been typed alike" (joints: Joints) {
+  expect_edits_only_if_retyped(joints)
+  expect_edits_only_if_retyped(joints.filter(((was, now)) => may_be_alike(was, now)))
+}
