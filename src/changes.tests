@@ -48,27 +48,41 @@ type Measure = Int where 8 <= it <= 30
 type Depth = Int where 1 <= it <= 6
 data Layout { measure: Measure, depth: Depth, hyphenates: Bool }
 
-// Breaks words into lines, and lines into pages that have a running head and a page number.
-fn typeset(words: [Text], layout: Layout) -> Text {
+// Breaks words into lines. One that starts with `/` or `_` keeps that font when it's hyphenated.
+fn lines_of(words: [Text], layout: Layout) -> List<Text> {
   var lines = List<Text>(), line = ""
   for word in words {
+    letters = word.trim_prefix("/").trim_prefix("_")
+    font = word[..word.size - letters.size]
     room = layout.measure - line.size
-    if word.size <= room or line.is_empty() {
+    if letters.size <= room or line.is_empty() {
       line += "{word} "
     } else if layout.hyphenates and room >= 3 {
-      lines.push("{line}{word[..room - 1]}-")
-      line = "{word[room - 1..]} "
+      (start, rest) = (letters[..room - 1], letters[room - 1..])
+      lines.push("{line}{font}{start.trim_suffix("-")}-")
+      line = "{font}{rest.trim_prefix("-")} "
     } else {
       lines.push(replace(edit line, "{word} "))
     }
   }
 
-  var pages = List<Text>()
-  for body in (lines + [line]).chunks(layout.depth) {
-    pages.push("Head;;{body.join(";")}{";".repeat(layout.depth - body.size)};;#{pages.size + 1}")
-  }
+  lines + [line]
+}
+
+// Sets words on pages that have a running head and a page number. Each page has room for two of
+// the lines in `footnotes`.
+fn typeset(words: [Text], layout: Layout, footnotes: [Text] = []) -> Text {
+  lines = lines_of(words, layout)
+  count = max(lines.size.ceil_div(layout.depth), footnotes.size.ceil_div(2))
+  pages = List.filled_by(count, page => {
+    "Head;;{share_of(lines, page, layout.depth)};{share_of(footnotes, page, 2)};;#{page + 1}"
+  })
 
   pages.join("|")
+}
+
+fn share_of(lines: [Text], page: Int, depth: Int) -> Text {
+  List.filled_by(depth, row => copy (lines.get(page * depth + row) else "")).join(";")
 }
 
 // Returns the words that are said to be removed, and those that are said to be added.
@@ -89,6 +103,10 @@ fn is_furniture(word: Str) -> Bool { word == "Head" or word.starts_with("#") }
 
 type WordCount = Int where 1 <= it <= 80
 
+fn distinct_words(count: WordCount) -> List<Text> {
+  List.filled_by(count, index => "{index}{"abcd"[..index % 5]}{index}")
+}
+
 test "one correction is all that's reported, however the text then reflows" (
   count: WordCount,
   position: u8,
@@ -96,7 +114,7 @@ test "one correction is all that's reported, however the text then reflows" (
   new_measure: Measure,
   is_padded: Bool,
 ) {
-  words = List.filled_by(count, index => "{index}{"abcd"[..index % 5]}{index}")
+  words = distinct_words(count)
   var corrected = copy words
   corrected[Int(position) % count] = "FIXED"
 
@@ -131,7 +149,34 @@ fn extra_furniture(text: Str, other: Str) -> List<Text> {
 
 // Adds pages that have only a head and a number.
 fn pad(edit text: Text, last_page: Int, depth: Int) {
-  for number in page_count(text) + 1..=last_page { text += "|Head;{";".repeat(depth)};;#{number}" }
+  for number in page_count(text) + 1..=last_page {
+    text += "|Head;{";".repeat(depth + 2)};;#{number}"
+  }
+}
+
+// Puts some words in italics, and gives some a hyphen of their own, inside or at the end.
+fn with_fonts_and_hyphens(words: [Text]) -> List<Text> {
+  List.filled_by(
+    words.size,
+    at => "{["", "", "/"][at % 3]}{words[at]}{["", "-", "", "-bit"][at % 4]}",
+  )
+}
+
+test "text that reflows past renumbered footnotes has no changed words" (
+  count: WordCount,
+  layout: Layout,
+  new_measure: Measure,
+) {
+  words = with_fonts_and_hyphens(distinct_words(count))
+  old_text = typeset(words, layout, ["_1 _Ibid.", "", "_2 _Ibid.", "_3 _Passim."])
+  new_layout = Layout { ..layout, measure: new_measure }
+  new_text = typeset(words, new_layout, ["_4 _Ibid.", "", "_5 _Ibid.", "_6 _Passim."])
+
+  changes = changes_between(old_text, new_text)
+  (removed, added) = reported_words(changes)
+  expect removed.sorted() == (extra_furniture(old_text, new_text) + ["1", "2", "3"]).sorted()
+  expect added.sorted() == (extra_furniture(new_text, old_text) + ["4", "5", "6"]).sorted()
+  expect changes.moves.all(move => move.is_in_order)
 }
 
 // With so few words, different lines often look alike.

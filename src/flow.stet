@@ -32,7 +32,9 @@ pub fn follow(pairing: Pairing) -> Flow {
 
   mark_out_of_order(edit body)
   mark_out_of_order(edit footnotes)
-  flow.passages += passages_between(pairing, body.filter(pair => pair.is_in_order))
+  fixed_points = body.filter(pair => pair.is_in_order)
+  passed = passed_footnotes(pairing, fixed_points)
+  flow.passages += passages_between(pairing, fixed_points, passed) + passed.values()
   flow.pairs += body + footnotes
   flow
 }
@@ -45,12 +47,43 @@ fn mark_out_of_order(edit pairs: List<LinePair>) {
   }
 }
 
-fn passages_between(pairing: Pairing, fixed_points: [LinePair]) -> List<Passage> {
+// A changed footnote can stay on its page while a fixed point spills past it, which would put its
+// two versions in different passages. Returns a passage for the footnotes of each such page.
+fn passed_footnotes(pairing: Pairing, fixed_points: [LinePair]) -> Map<Int, Passage> {
+  new_footnotes = unpaired_footnotes_by_page(pairing.after)
+  var passed = Map<Int, Passage>()
+  for page, before in unpaired_footnotes_by_page(pairing.before) {
+    after = new_footnotes.get(page) else continue
+    if fixed_points.partition_point(pair => pair.old_index < before[0])
+        != fixed_points.partition_point(pair => pair.new_index < after[0]) {
+      passed[page] = Passage { before, after }
+    }
+  }
+
+  passed
+}
+
+fn unpaired_footnotes_by_page(lines: [BookLine]) -> Map<Int, List<Int>> {
+  var by_page = Map<Int, List<Int>>()
+  for index, line in lines {
+    if line.role is :footnote and line.partner is none {
+      by_page.get_or_insert(line.place.page, []).push(index)
+    }
+  }
+
+  by_page
+}
+
+fn passages_between(
+  pairing: Pairing,
+  fixed_points: [LinePair],
+  passed: Map<Int, Passage>,
+) -> List<Passage> {
   ends = LinePair { old_index: pairing.before.size, new_index: pairing.after.size }
   var passages = List<Passage>(), start = LinePair { old_index: 0, new_index: 0 }
   for end in fixed_points + [ends] {
-    before = unpaired(pairing.before, start.old_index, end.old_index)
-    after = unpaired(pairing.after, start.new_index, end.new_index)
+    before = lines_left(pairing.before, start.old_index, end.old_index, passed)
+    after = lines_left(pairing.after, start.new_index, end.new_index, passed)
     passages += Passage { before, after }.split(pairing, line => line.is_surely_margin)
     start = end
   }
@@ -60,7 +93,7 @@ fn passages_between(pairing: Pairing, fixed_points: [LinePair]) -> List<Passage>
 
 // Returns a passage of the lines that aren't set aside, and then one of those that are. It leaves
 // out either if it would be empty.
-fn Passage.split(self, pairing: Pairing, is_aside: fn(BookLine) -> Bool) -> List<Passage> {
+pub fn Passage.split(self, pairing: Pairing, is_aside: fn(BookLine) -> Bool) -> List<Passage> {
   parts = [false, true].map(wanted => Passage {
     before: @before.filter(index => is_aside(pairing.before[index]) == wanted),
     after: @after.filter(index => is_aside(pairing.after[index]) == wanted),
@@ -69,10 +102,13 @@ fn Passage.split(self, pairing: Pairing, is_aside: fn(BookLine) -> Bool) -> List
   parts.filter(part => not (part.before.is_empty() and part.after.is_empty()))
 }
 
-fn unpaired(lines: [BookLine], start: Int, end: Int) -> List<Int> {
+// Returns the unpaired lines in a range, apart from the footnotes in `passed`.
+fn lines_left(lines: [BookLine], start: Int, end: Int, passed: Map<Int, Passage>) -> List<Int> {
   var indexes = List<Int>()
   for index in start..end {
-    if lines[index].partner is none { indexes.push(index) }
+    line = lines[index]
+    if line.role is :footnote and passed.has(line.place.page) { continue }
+    if line.partner is none { indexes.push(index) }
   }
 
   indexes

@@ -24,10 +24,28 @@ data Token { parts: List<Part> }
 // Neighboring parts that have no match in the other edition.
 data Unmatched { before: List<Part> = [], after: List<Part> = [] }
 
+// Footnotes are compared apart from the text that flows past them. But small type at the foot of a
+// page may be a quotation or a listing instead, so that's only done if fewer words then differ.
+pub fn compare(pairing: Pairing, passage: Passage) -> Comparison {
+  together = compare_in_order(pairing, passage)
+  if together.edits.is_empty() { return together }
+  [body, aside] = passage.split(pairing, line => line.role is not :body) else return together
+
+  var apart = compare_in_order(pairing, body)
+  Comparison { edits, kept } = compare_in_order(pairing, aside)
+  apart.edits += edits
+  apart.kept += kept
+  if apart.changed_word_count() < together.changed_word_count() { apart } else { together }
+}
+
+fn Comparison.changed_word_count(self) -> Int {
+  @edits.sum(change => change.removed.size + change.added.size)
+}
+
 // At the end of a line, the "32-" of "32- and 64-bit" looks like half of a broken word. So a part
 // that ends in a hyphen is first taken along with the next, wherever it stands. That gives the same
 // tokens however the lines are broken.
-pub fn compare(pairing: Pairing, passage: Passage) -> Comparison {
+fn compare_in_order(pairing: Pairing, passage: Passage) -> Comparison {
   before = tokens_of(parts_in(pairing.before, passage.before), _ => false)
   after = tokens_of(parts_in(pairing.after, passage.after), _ => false)
   var comparison = Comparison {}

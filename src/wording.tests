@@ -110,3 +110,13 @@ test "words have changed exactly when they can't have been typed alike" (joints:
   expect_edits_only_if_retyped(joints)
   expect_edits_only_if_retyped(joints.filter(((was, now)) => may_be_alike(was, now)))
 }
+
+test "words flow past a footnote that has changed too" {
+  expect edits("a;b c;_teh _note|d", "a;b;_the _note|c d") == "teh>the"
+  expect edits("a;b compressor;_teh _note|d", "a;b com-;_the _note|pressor d") == "teh>the"
+  expect edits("a;b;c d e f;_1 _note;;7|g", "a;b;;_2 _note;;7|c d e f;g") == "1>2"
+}
+
+test "small type that only ends a page in one edition is still compared word by word" {
+  expect edits("a;b;_teh _quote|c", "x;a;b|_the _quote;c") == ">x, teh>the"
+}
