@@ -1,3 +1,4 @@
+import ./report
 import ./sheets
 import ./typesetter { resolved }
 
@@ -48,12 +49,16 @@ type Measure = Int where 8 <= it <= 30
 type Depth = Int where 1 <= it <= 6
 data Layout { measure: Measure, depth: Depth, hyphenates: Bool }
 
+fn font_and_letters(word: Str) -> (Str, Str) {
+  letters = word.trim_prefix("/").trim_prefix("_")
+  (word[..word.size - letters.size], letters)
+}
+
 // Breaks words into lines. One that starts with `/` or `_` keeps that font when it's hyphenated.
 fn lines_of(words: [Text], layout: Layout) -> List<Text> {
   var lines = List<Text>(), line = ""
   for word in words {
-    letters = word.trim_prefix("/").trim_prefix("_")
-    font = word[..word.size - letters.size]
+    (font, letters) = font_and_letters(word)
     room = layout.measure - line.size
     if letters.size <= room or line.is_empty() {
       line += "{word} "
@@ -85,19 +90,26 @@ fn share_of(lines: [Text], page: Int, depth: Int) -> Text {
   List.filled_by(depth, row => copy (lines.get(page * depth + row) else "")).join(";")
 }
 
-// Returns the words that are said to be removed, and those that are said to be added.
-fn reported_words(changes: Changes) -> (List<Text>, List<Text>) {
-  var removed = List<Word>(), added = List<Word>()
+// Returns what's said to be removed, and what's said to be added.
+fn reported_phrases(changes: Changes) -> (List<Phrase>, List<Phrase>) {
+  var removed = List<Phrase>(), added = List<Phrase>()
   for change in changes.words {
     match change {
-      :removed(was) => removed += was.words
-      :added(now) => added += now.words
-      :replaced(was, now) => (removed, added) = (removed + was.words, added + now.words)
+      :removed(was) => removed.push(was)
+      :added(now) => added.push(now)
+      :replaced(was, now) => (removed, added) = (removed + [was], added + [now])
     }
   }
 
-  (removed.map(word => word.text()), added.map(word => word.text()))
+  (removed, added)
 }
+
+fn reported_words(changes: Changes) -> (List<Text>, List<Text>) {
+  (removed, added) = reported_phrases(changes)
+  (removed.flat_map(words_in), added.flat_map(words_in))
+}
+
+fn words_in(phrase: Phrase) -> List<Text> { phrase.words.map(word => word.text()) }
 
 fn is_furniture(word: Str) -> Bool { word == "Head" or word.starts_with("#") }
 
@@ -211,4 +223,131 @@ test "no change of wording is passed off as movement" (
     expect (removed + added).any(word => not is_furniture(word))
       or changes.moves.any(move => not move.is_in_order)
   }
+}
+
+// Words that are easily taken for one another, or for the running head. There's no "xray", since no
+// reader could tell whether "x-" above "ray" was that or "x-ray".
+table Tricky | text: Str {
+  a          | "a"
+  the        | "the"
+  cannot     | "cannot"
+  number     | "32"
+  suspended  | "32-"
+  compound   | "x-ray"
+  hyphened   | "I-O"
+  solid      | "IO"
+  head       | "Head"
+}
+
+data Typed { word: Tricky, is_italic: Bool }
+type Correction = insert(Typed) | remove | retype(Tricky) | change_font | swap_with_next
+data Draft { words: List<Typed>, corrections: List<(u8, Correction)> }
+
+fn Draft.corrected(self) -> List<Typed> {
+  var words = @words
+  for (position, correction) in @corrections.first_items(3) {
+    at = Int(position) % max(words.size, 1)
+    match correction {
+      :insert(word) => words.insert(Int(position) % (words.size + 1), word)
+      _ if words.is_empty() => {}
+      :remove => _ = words.remove(at)
+      :retype(word) => words[at].word = word
+      :change_font => words[at].is_italic = not words[at].is_italic
+      :swap_with_next => words.swap(at, (at + 1) % words.size)
+    }
+  }
+
+  words
+}
+
+fn in_body(typed: Typed) -> Text { "{if typed.is_italic { "/" } else { "" }}{typed.word.text}" }
+fn in_footnote(typed: Typed) -> Text { "_{typed.word.text}" }
+
+// Returns the reported words as `typeset` takes them, without the heads and page numbers.
+fn marked_up(phrases: [Phrase]) -> List<Text> {
+  var words = List<Text>()
+  for phrase in phrases {
+    for at, word in phrase.words {
+      if (phrase.place.line, at) == (0, 0) or word.text().starts_with("#") { continue }
+      face = word.letters[0].face
+      font = if face.name == "Italic" { "/" } else if face.size == 6 { "_" } else { "" }
+      words.push("{font}{word.text()}")
+    }
+  }
+
+  words
+}
+
+// Returns each letter and each space that was typed for these words, or parts of words, with its
+// font.
+fn keystrokes(parts: [Text]) -> List<Text> {
+  var keys = List<Text>()
+  for part in parts {
+    (font, letters) = font_and_letters(part)
+    typed = if letters == "x-" {
+      copy letters
+    } else if letters != "32-" and letters.strip_suffix("-") is some(start) {
+      copy start
+    } else {
+      "{letters} "
+    }
+
+    for key in typed.chars { keys.push("{font}{key}") }
+  }
+
+  keys.sorted()
+}
+
+// The most words that can have stayed as they were, in the same order.
+fn most_kept(before: [Text], after: [Text]) -> Int {
+  var best = List.filled(before.size + 1, List.filled(after.size + 1, 0))
+  for i, was in before {
+    for j, now in after {
+      best[i + 1][j + 1] = if was == now {
+        best[i][j] + 1
+      } else {
+        max(best[i][j + 1], best[i + 1][j])
+      }
+    }
+  }
+
+  best[before.size][after.size]
+}
+
+fn expect_accounted_for(before: [Text], after: [Text], changes: Changes, are_footnotes: Bool) {
+  (old_phrases, new_phrases) = reported_phrases(changes)
+  removed = marked_up(old_phrases).filter(word => word.starts_with("_") == are_footnotes)
+  added = marked_up(new_phrases).filter(word => word.starts_with("_") == are_footnotes)
+  expect keystrokes(before + added) == keystrokes(after + removed)
+  if changes.moves.all(move => move.is_in_order) {
+    kept = most_kept(before, after)
+    expect removed.size >= before.size - kept and added.size >= after.size - kept
+  }
+}
+
+test "no change is passed off as movement among hyphens, footnotes and italics" (
+  body: Draft,
+  notes: Draft,
+  depth: Depth,
+  old_measure: Measure,
+  new_measure: Measure?,
+) {
+  old_layout = Layout { measure: old_measure, depth, hyphenates: true }
+  new_layout = Layout { ..old_layout, measure: new_measure else old_measure }
+  (old_body, new_body) = (body.words.map(in_body), body.corrected().map(in_body))
+  (old_notes, new_notes) = (notes.words.map(in_footnote), notes.corrected().map(in_footnote))
+  before = resolved(typeset(old_body, old_layout, lines_of(old_notes, old_layout)))
+  after = resolved(typeset(new_body, new_layout, lines_of(new_notes, new_layout)))
+
+  plan = sheets.plan(before, after, 1)
+  changes = find(before, after, plan.changed_pages)
+  expect_accounted_for(old_body, new_body, changes, are_footnotes: false)
+  expect_accounted_for(old_notes, new_notes, changes, are_footnotes: true)
+
+  text = report.details(plan, changes)
+  (removed, added) = reported_phrases(changes)
+  expect (removed + added).all(
+    phrase => text.contains("Page {phrase.place.page + 1}: words changed")
+  )
+  expect text.contains("out of order") == changes.moves.any(move => not move.is_in_order)
 }

@@ -30,8 +30,8 @@ pub fn follow(pairing: Pairing) -> Flow {
     }
   }
 
-  mark_out_of_order(edit body)
-  mark_out_of_order(edit footnotes)
+  mark_out_of_order(edit body, pairing)
+  mark_out_of_order(edit footnotes, pairing)
   fixed_points = body.filter(pair => pair.is_in_order)
   passed = passed_footnotes(pairing, fixed_points)
   flow.passages += passages_between(pairing, fixed_points, passed) + passed.values()
@@ -39,12 +39,26 @@ pub fn follow(pairing: Pairing) -> Flow {
   flow
 }
 
-// `pairs` are in the new edition's order. As many as possible are left in order.
-fn mark_out_of_order(edit pairs: List<LinePair>) {
-  new_order = pairs.map(pair => pair.old_index)
-  for change in diff.items(new_order.sorted(), new_order) {
+// `pairs` are in the new edition's order. The report says nothing of an unchanged page, so its
+// lines are in order, and any that passed them aren't. As many others as possible are left in
+// order.
+fn mark_out_of_order(edit pairs: List<LinePair>, pairing: Pairing) {
+  unchanged =
+    pairs.filter(pair => not pairing.changed_pages.has(pairing.after[pair.new_index].place.page))
+  var candidates = List<Int>()
+  for pair in pairs {
+    if not is_across(unchanged, pair.old_index, pair.new_index) { candidates.push(pair.old_index) }
+  }
+
+  for change in diff.items(candidates.sorted(), pairs.map(pair => pair.old_index)) {
     if change is :added(at) { pairs[at].is_in_order = false }
   }
+}
+
+// The two lines are on opposite sides of one of `pairs`, which are in order.
+fn is_across(pairs: [LinePair], old_index: Int, new_index: Int) -> Bool {
+  pairs.partition_point(pair => pair.old_index < old_index)
+    != pairs.partition_point(pair => pair.new_index < new_index)
 }
 
 // A changed footnote can stay on its page while a fixed point spills past it, which would put its
@@ -54,10 +68,7 @@ fn passed_footnotes(pairing: Pairing, fixed_points: [LinePair]) -> Map<Int, Pass
   var passed = Map<Int, Passage>()
   for page, before in unpaired_footnotes_by_page(pairing.before) {
     after = new_footnotes.get(page) else continue
-    if fixed_points.partition_point(pair => pair.old_index < before[0])
-        != fixed_points.partition_point(pair => pair.new_index < after[0]) {
-      passed[page] = Passage { before, after }
-    }
+    if is_across(fixed_points, before[0], after[0]) { passed[page] = Passage { before, after } }
   }
 
   passed

@@ -25,26 +25,31 @@ pub data BookLine {
   shape_id: Int,
   partner: Int? = none,
   is_surely_margin: Bool = false,  // if so, it's never taken for text of the body that moved
+  footnotes_before: Int = 0,  // how many lines of unchanged footnotes come before it in the book
 }
 
 // All the lines of each edition, in reading order.
-pub data Pairing { before: List<BookLine>, after: List<BookLine> }
+pub data Pairing { before: List<BookLine>, after: List<BookLine>, changed_pages: Set<Int> }
 
 pub fn pair_lines(before: [Page], after: [Page], changed_pages: [Int]) -> Pairing {
   var shapes = Map<Shape, Int>()
   old_lines = book_lines(before, edit shapes)
-  var pairing = Pairing { before: old_lines, after: book_lines(after, edit shapes) }
+  new_lines = book_lines(after, edit shapes)
+  changed = Set.of(changed_pages)
+  var pairing = Pairing { before: old_lines, after: new_lines, changed_pages: changed }
   confirm_margins(edit pairing.before, pairing.after)
   confirm_margins(edit pairing.after, pairing.before)
 
   // The surest evidence goes first. Runs come before body lines that are merely in the same spot,
   // since a sliding listing often puts one closing brace just where another was.
-  changed = Set.of(changed_pages)
   pairing.pair_in_place(line => line.role is :margin or not changed.has(line.place.page))
   pairing.pair_margins()
   pairing.pair_runs()
   pairing.pair_in_place(_ => true)
   pairing.pair_anywhere()
+
+  count_footnotes(edit pairing.before, pairing.after)
+  count_footnotes(edit pairing.after, pairing.before)
   pairing
 }
 
@@ -77,6 +82,15 @@ fn confirm_margins(edit ours: List<BookLine>, theirs: [BookLine]) {
   for edit line in ours {
     line.is_surely_margin = line.role is :margin
       and (margins.has(line.line.baseline) or not inked_pages.has(line.place.page))
+  }
+}
+
+fn count_footnotes(edit ours: List<BookLine>, theirs: [BookLine]) {
+  var count = 0
+  for edit line in ours {
+    line.footnotes_before = count
+    partner = line.partner else continue
+    if line.role is :footnote and theirs[partner].role is :footnote { count += 1 }
   }
 }
 

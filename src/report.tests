@@ -141,3 +141,13 @@ test "a line that now ends at a word's own hyphen has only reflowed" {
   expect explained("both 32- and 64-bit", "both 32-;and 64-bit")
     == ["Page 1: text only moved", "lines 1-2 reflowed"]
 }
+
+test "lines that jump over an unchanged page have changed order" {
+  expect explained("x;a;b;c|d|y", "x|d|a;b;c;y") == [
+    "Page 1: lines changed order",
+    "old lines 2-4 moved on to page 3, out of order",
+    "Page 3: lines changed order",
+    "lines 1-3 came from page 1, out of order",
+    "line 4 slid down 36",
+  ]
+}

@@ -15,8 +15,9 @@ pub data KeptWord { old_line: Int, new_line: Int }
 
 pub data Comparison { edits: List<Edit> = [], kept: List<KeptWord> = [] }
 
-// A word as it's printed, which may be only a part of what was typed.
-data Part { placed: PlacedWord, ends_line: Bool }
+// A word as it's printed, which may be only a part of what was typed. `footnotes_before` is
+// its line's, if that's a footnote.
+data Part { placed: PlacedWord, ends_line: Bool, footnotes_before: Int? }
 
 // Parts that are compared as one. Each but the last ends in a hyphen.
 data Token { parts: List<Part> }
@@ -79,7 +80,7 @@ fn Comparison.add_matches(
     match change {
       :removed(at) => pending.before += before[at].parts
       :added(at) => pending.after += after[at].parts
-      :same(old_at, new_at) => if before[old_at].is_spelled_as(after[new_at]) {
+      :same(old_at, new_at) => if before[old_at].may_have_reflowed_to(after[new_at]) {
         add_unmatched(edit self, replace(edit pending, Unmatched {}))
         @keep(before[old_at], after[new_at])
       } else {
@@ -100,11 +101,13 @@ fn Comparison.keep(edit self, was: Token, now: Token) {
 }
 
 fn Comparison.add_edit(edit self, unmatched: Unmatched) {
-  if unmatched.before.is_empty() and unmatched.after.is_empty() { return }
-  @edits.push(Edit {
-    removed: unmatched.before.map(part => part.placed),
-    added: unmatched.after.map(part => part.placed),
-  })
+  removed = unmatched.before.map(part => part.placed)
+  added = unmatched.after.map(part => part.placed)
+  if unmatched.before is [was, ..] and unmatched.after is [now, ..] and was.is_cut_off_from(now) {
+    @edits += [Edit { removed }, Edit { added }]
+  } else if not (removed.is_empty() and added.is_empty()) {
+    @edits.push(Edit { removed, added })
+  }
 }
 
 fn parts_in(lines: [BookLine], indexes: [Int]) -> List<Part> {
@@ -112,8 +115,18 @@ fn parts_in(lines: [BookLine], indexes: [Int]) -> List<Part> {
   for line in indexes {
     words = lines[line].line.words()
     last = words.size - 1
+    footnotes_before = if lines[line].role is :footnote {
+      some(lines[line].footnotes_before)
+    } else {
+      none
+    }
+
     for at, word in take words {
-      parts.push(Part { placed: PlacedWord { word, line }, ends_line: at == last })
+      parts.push(Part {
+        placed: PlacedWord { word, line },
+        ends_line: at == last,
+        footnotes_before,
+      })
     }
   }
 
@@ -122,10 +135,12 @@ fn parts_in(lines: [BookLine], indexes: [Int]) -> List<Part> {
 
 // A part that ends in a hyphen is joined to the next, unless it `is_whole`.
 fn tokens_of(take parts: List<Part>, is_whole: fn(Word) -> Bool) -> List<Token> {
-  var tokens = List<Token>(), runs_on = false
+  var tokens = List<Token>()
   for part in take parts {
+    runs_on = tokens.last()?.parts.last() is some(last)
+      and ends_in_hyphen(last.placed.word)
+      and not (is_whole(last.placed.word) or last.is_cut_off_from(part))
     if not runs_on { tokens.push(Token { parts: [] }) }
-    runs_on = ends_in_hyphen(part.placed.word) and not is_whole(part.placed.word)
     tokens[tokens.size - 1].parts.push(part)
   }
 
@@ -144,6 +159,15 @@ fn Token.key(self) -> List<Letter> {
 
 // If the token has fewer parts than that, this is the line of its last.
 fn Token.line_of(self, part: Int) -> Int { @parts[min(part, @parts.size - 1)].placed.line }
+
+// The body flows past an unchanged line of a footnote, but the words of a footnote can't.
+fn Part.is_cut_off_from(self, other: Part) -> Bool {
+  @footnotes_before is some(ours) and other.footnotes_before is some(theirs) and ours != theirs
+}
+
+fn Token.may_have_reflowed_to(self, other: Token) -> Bool {
+  not @parts[0].is_cut_off_from(other.parts[0]) and @is_spelled_as(other)
+}
 
 // A hyphen at a break may be the typesetter's, may be inside a word or may end one, as in
 // "compar-ison", "well-known" and "32- and". Any other hyphen or space has to be in both.

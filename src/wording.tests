@@ -120,3 +120,8 @@ test "words flow past a footnote that has changed too" {
 test "small type that only ends a page in one edition is still compared word by word" {
   expect edits("a;b;_teh _quote|c", "x;a;b|_the _quote;c") == ">x, teh>the"
 }
+
+test "a word that jumps over an unchanged line of a footnote is a change" {
+  expect edits("a;b;c;_do _not;_x;_go _on;;1", "a;b;c;_do;_x;_not _go _on;;1") == "not>, >not"
+  expect edits("a;b;c;_to _32-;_x;_or _64;;1", "a;b;c;_to _32- _or;_x;_64;;1") == "or>, >or"
+}
