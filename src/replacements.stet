@@ -28,6 +28,9 @@ pub fn gather(book: Book, plan: Plan) -> Replacements {
     is_in_full(result.sheets[at], book, index, plan.pages_per_sheet)
   }
 
+  // No sheet is printed twice, or out of order.
+  claim sheets.is_ascending(result.sheets.map(sheet => Int(sheet.number)))
+
   Replacements {
     font_table: book.font_table,
     pages_per_sheet: u16(plan.pages_per_sheet),

@@ -6,12 +6,19 @@ import ./page { Glyph, Mark, Page }
 
 pub type PagesPerSheet = Int where 1 <= it <= 65_535, "has to be from 1 to 65,535"
 
-// Each list is in ascending order.
-pub data Plan {
-  pages_per_sheet: PagesPerSheet,
-  changed_pages: List<Int>,
-  remake: List<Int>,  // the sheets to print
-  drop: List<Int>,    // the sheets that only the old edition has
+pub type Plan {
+  pub readonly pages_per_sheet: PagesPerSheet,
+  pub readonly changed_pages: List<Int>,
+  pub readonly remake: List<Int>,  // the sheets to print
+  pub readonly drop: List<Int>,    // the sheets that only the old edition has
+}
+  claim is_ascending(@changed_pages) and is_ascending(@remake) and is_ascending(@drop)
+
+// The numbers are in order, and none is there twice.
+pub spec fn is_ascending(list: [Int]) -> Bool {
+  every later in 0..list.size {
+    every earlier in 0..later { list[earlier] < list[later] }
+  }
 }
 
 // Every mark on `one` is also on `other`.
@@ -89,6 +96,7 @@ fn sheets_to_remake(
   old_count: Size,
   new_count: Size,
 ) -> List<Int> {
+  claim is_ascending(result)
   claim every sheet in old_count..new_count { result.has(sheet) }
   claim every index in changed_pages {
     if 0 <= index / pages_per_sheet < new_count { result.has(index / pages_per_sheet) }
@@ -104,6 +112,7 @@ fn sheets_to_remake(
 }
 
 fn numbers(from: Size, end: Size) -> List<Int> {
+  claim is_ascending(result)
   claim every number: Int { result.has(number) == (from <= number < end) }
 
   var list = List<Int>()
@@ -112,7 +121,9 @@ fn numbers(from: Size, end: Size) -> List<Int> {
 }
 
 fn find_changed_pages(before: [Page], after: [Page]) -> List<Int> {
+  claim is_ascending(result)
   claim every index: Int { result.has(index) == not looks_same(before, after, index) }
+  claim every index in after.size..before.size { before[index].is_empty() or result.has(index) }
 
   numbers(0, max(before.size, after.size))
     .filter(index => not have_same_marks(page_or_blank(before, index), page_or_blank(after, index)))
