@@ -5,7 +5,7 @@ Lengths and positions are whole numbers in the typesetter's own unit, which has 
 | Field | Encoding |
 |-|-|
 | u16, u32 | unsigned, highest byte first |
-| varint | unsigned LEB128: seven bits in each byte, lowest first, with the top bit set in all but the last |
+| varint | unsigned LEB128: seven bits in each byte, lowest first, with the top bit set in all but the last. It may be padded, to at most ten bytes |
 | signed | a varint that counts 0, -1, 1, -2, 2 and so on |
 | block | a varint, and then that many bytes |
 

@@ -5,6 +5,7 @@ must only panic explicitly
 import crc
 import cursor
 import leb128
+import ./fields { after_block, after_varint, first_block, has_block, has_varint }
 
 const book_signature = "BOOK\u{1}"
 const replacements_signature = "REDO\u{1}"
@@ -32,6 +33,19 @@ pub table Damage | message: Str {
 pub fn decode_book(file: [u8]) -> Book fails Damage {
   claim if succeeds { is_sealed(file) }
 
+  // A file is accepted exactly when it holds a book, and that's the book that's returned.
+  claim if succeeds { holds_book(file, result) }
+  claim every book: Book {
+    if holds_book(file, book) { succeeds and result == book }
+  }
+
+  // Whatever book a typesetter writes is read back whole.
+  claim every written: Book {
+    if is_sealed(file) and file[..file.size - 4] == book_bytes(written) {
+      succeeds and result == written
+    }
+  }
+
   if not file.starts_with(book_signature) { fail Damage.not_a_book }
   var input = cursor.new(unseal(file))
   book = read_book(edit input) catch _ { fail Damage.bad_length }
@@ -40,6 +54,17 @@ pub fn decode_book(file: [u8]) -> Book fails Damage {
 }
 
 fn read_book(edit input: cursor.Cursor) -> Book {
+  claim if succeeds and input.rest.is_empty() { has_fields_of(old input.rest, result) }
+  claim every book: Book {
+    if has_fields_of(old input.rest, book) { succeeds and result == book and input.rest.is_empty() }
+  }
+
+  claim every written: Book {
+    if old input.rest == book_bytes(written) {
+      succeeds and result == written and input.rest.is_empty()
+    }
+  }
+
   _ = input.bytes(book_signature.size)
   font_table = read_block(edit input)
   Book { font_table, pages: read_pages(edit input) }
@@ -153,6 +178,15 @@ fn write_pages(edit out: List<u8>, pages: [List<u8>]) {
 }
 
 fn read_pages(edit input: cursor.Cursor) -> List<List<u8>> {
+  claim if succeeds {
+    starts_with_pages(old input.rest, result)
+      and input.rest == after_blocks(after_varint(old input.rest), result.size)
+  }
+
+  claim every held: List<List<u8>> {
+    if starts_with_pages(old input.rest, held) { succeeds and result == held }
+  }
+
   claim every written: List<List<u8>> {
     if (old input.rest).starts_with(pages_bytes(written)) {
       succeeds and result == written and old input.rest == pages_bytes(written) + input.rest
@@ -162,6 +196,8 @@ fn read_pages(edit input: cursor.Cursor) -> List<List<u8>> {
   count = input.varint_size()
   var pages = List<List<u8>>()
   for at in 0..count {
+    invariant pages.size == at and starts_with_blocks(after_varint(old input.rest), pages)
+    invariant input.rest == after_blocks(after_varint(old input.rest), at)
     invariant every written: List<List<u8>> {
       if (old input.rest).starts_with(pages_bytes(written)) {
         count == written.size
@@ -178,6 +214,11 @@ fn read_pages(edit input: cursor.Cursor) -> List<List<u8>> {
 }
 
 fn read_block(edit input: cursor.Cursor) -> List<u8> {
+  claim succeeds == has_block(old input.rest)
+  claim if succeeds {
+    result == first_block(old input.rest) and input.rest == after_block(old input.rest)
+  }
+
   claim every written: List<u8> {
     if (old input.rest).starts_with(block_bytes(written)) {
       succeeds and result == written and old input.rest == block_bytes(written) + input.rest
@@ -200,7 +241,42 @@ fn unseal(file: [u8]) -> [u8] fails Damage {
   contents
 }
 
-// The bytes of each part of a file of replacements, as FORMAT.md gives them.
+// What FORMAT.md says of a book. Every byte of the file belongs to one of its fields.
+pub spec fn holds_book(file: [u8], book: Book) -> Bool {
+  file.starts_with("BOOK\u{1}") and is_sealed(file) and has_fields_of(file[..file.size - 4], book)
+}
+
+spec fn has_fields_of(contents: [u8], book: Book) -> Bool {
+  if contents.size < 5 { return false }
+  pages = after_block(contents[5..])
+  starts_with_block(contents[5..], book.font_table)
+    and starts_with_pages(pages, book.pages)
+    and after_blocks(after_varint(pages), book.pages.size).is_empty()
+}
+
+spec fn starts_with_pages(bytes: [u8], pages: [List<u8>]) -> Bool {
+  has_varint(bytes)
+    and leb128.first(bytes) == pages.size
+    and starts_with_blocks(after_varint(bytes), pages)
+}
+
+spec fn starts_with_blocks(bytes: [u8], blocks: [List<u8>]) -> Bool {
+  every at in 0..blocks.size { starts_with_block(after_blocks(bytes, at), blocks[at]) }
+}
+
+spec fn starts_with_block(bytes: [u8], block: [u8]) -> Bool {
+  has_block(bytes) and first_block(bytes) == block
+}
+
+spec fn after_blocks(bytes: [u8], count: Int) -> [u8] {
+  if count <= 0 { bytes } else { after_block(after_blocks(bytes, count - 1)) }
+}
+
+// The bytes of each part of a file, as FORMAT.md gives them, with the shortest varints.
+
+spec fn book_bytes(book: Book) -> List<u8> {
+  book_signature.bytes + block_bytes(book.font_table) + pages_bytes(book.pages)
+}
 
 spec fn replacements_bytes(replacements: Replacements) -> List<u8> {
   replacements_signature.bytes

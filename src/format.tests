@@ -11,6 +11,11 @@ test "a book, worked by hand" {
   expect decode_book(sample()) == Book { font_table: ['f'], pages: [['a', 'b'], []] }
 }
 
+test "a varint may be longer than it needs to be" {
+  file = with_checksum(['B', 'O', 'O', 'K', 1, 0x81, 0, 'f', 0x82, 0, 2, 'a', 'b', 0x80, 0x80, 0])
+  expect decode_book(file) == decode_book(sample())
+}
+
 test "other files and other versions are refused" {
   expect decode_book(each("", "%PDF-1.7", "BOOK\u{2}")) fails :not_a_book
 }
