@@ -39,7 +39,7 @@ Fonts follow one another to the end of the block. Each has:
 
 | Field | Meaning |
 |-|-|
-| varint | the number that pages select it by, which no other font in the table has |
+| varint | the number that pages select it by, at most 2^56, which no other font in the table has |
 | block | its name, in UTF-8 |
 | u32 | its size, which isn't 0 |
 | varint | how many letters it has |
