@@ -2,6 +2,8 @@
 must only panic explicitly
 
 import cursor
+import leb128
+import ./fields { after_varint, has_varint }
 import ./fonts { Face, Font, Fonts }
 
 // One letter's ink on a page. Marks sort from top to bottom, and then from left to right.
@@ -41,8 +43,13 @@ data Machine {
 }
 
 pub fn resolve(fonts: Fonts, commands: [u8]) -> Page fails BadCommand {
+  claim succeeds == (ink_of(fonts, commands) is not none)
+  claim if succeeds { ink_of(fonts, commands) == result }
+
   var input = cursor.new(commands), machine = Machine {}
   while not input.is_at_end() {
+    invariant ink_from(fonts, input.rest, machine.pen()) == ink_of(fonts, commands)
+
     offset = input.position()
     machine.run(read_command(edit input), fonts) catch e {
       fail match e {
@@ -60,6 +67,11 @@ pub fn resolve(fonts: Fonts, commands: [u8]) -> Page fails BadCommand {
 }
 
 fn read_command(edit input: cursor.Cursor) -> Command {
+  claim succeeds == (first_command(old input.rest) is not none)
+  claim if succeeds {
+    first_command(old input.rest) == result and input.rest == after_command(old input.rest)
+  }
+
   byte = input.u8()
   match byte {
     0x01 => :select(input.varint_size())
@@ -81,6 +93,11 @@ fn read_letter(edit input: cursor.Cursor) -> Char {
 
 fn Machine.run(edit self, command: Command, fonts: Fonts) {
   from fonts
+
+  claim succeeds == ((old self).pen().after(command, fonts) is not none)
+  claim if succeeds {
+    identical((old self).pen().after(command, fonts), some(@pen()))
+  }
 
   match command {
     :select(number) => @font = fonts.get(number) else fail Problem.unknown_font
@@ -114,4 +131,83 @@ fn moved(from: i32, distance: Int) -> i32 fails Problem {
   claim if succeeds { result == from + distance }
 
   i32.of(i128(from) + distance) else fail Problem.out_of_range
+}
+
+// What FORMAT.md says that a page's commands print. It's none if they break one of its rules.
+pub spec fn ink_of(fonts: Fonts, commands: [u8]) -> List<Glyph>? {
+  ink_from(fonts, commands, Pen { x: 0, y: 0, font: none, saved: [], ink: [] })
+}
+
+// Where the commands so far have left things.
+spec data Pen { x: i32, y: i32, font: Font?, saved: List<Position>, ink: List<Glyph> }
+
+spec fn ink_from(fonts: Fonts, commands: [u8], pen: Pen) -> List<Glyph>? {
+  decreases commands.size
+
+  if commands.is_empty() {
+    return if pen.saved.is_empty() { some(pen.ink) } else { none }
+  }
+
+  next = try pen.after(try first_command(commands), fonts)
+  ink_from(fonts, after_command(commands), next)
+}
+
+spec fn first_command(commands: [u8]) -> Command? {
+  byte = try commands.first()
+  if has_operand(byte) and not has_varint(commands[1..]) { return none }
+  operand = leb128.first(commands[1..])
+  match byte {
+    0x01 => Command.select(try Size.of(operand))
+    0x02 => Command.right(signed(operand))
+    0x03 => Command.down(signed(operand))
+    0x04 => Command.save
+    0x05 => Command.restore
+    0x06 => Command.set(try Char.of(try u32.of(operand)))
+    0x07 => Command.put(try Char.of(try u32.of(operand)))
+    0x21..=0x7e => Command.set(Char(byte))
+    else => none
+  }
+}
+
+spec fn after_command(commands: [u8]) -> [u8] {
+  byte = commands.first() else return []
+  if has_operand(byte) { after_varint(commands[1..]) } else { commands[1..] }
+}
+
+spec fn has_operand(byte: u8) -> Bool { byte is 0x01 | 0x02 | 0x03 | 0x06 | 0x07 }
+
+// Counts 0, -1, 1, -2, 2 and so on.
+spec fn signed(operand: u64) -> Int {
+  if operand % 2 == 0 { Int(operand / 2) } else { -Int(operand / 2) - 1 }
+}
+
+spec fn Pen.after(self, command: Command, fonts: Fonts) -> Pen? {
+  match command {
+    :select(number) => Pen { ..self, font: try fonts.get(number) }
+    :right(distance) => @moved_to(@x + distance, @y)
+    :down(distance) => @moved_to(@x, @y + distance)
+    :save => Pen { ..self, saved: @saved + [Position { x: @x, y: @y }] }
+    :restore => {
+      last = try @saved.last()
+      Pen { ..self, x: last.x, y: last.y, saved: @saved[..@saved.size - 1] }
+    }
+    :put(letter) => Pen { ..self, ink: @ink + [try @glyph(letter)] }
+    :set(letter) => {
+      glyph = try @glyph(letter)
+      Pen { ..self, ink: @ink + [glyph] }.moved_to(Int(@x) + glyph.width, @y)
+    }
+  }
+}
+
+spec fn Pen.moved_to(self, x: Int, y: Int) -> Pen? {
+  Pen { ..self, x: try i32.of(x), y: try i32.of(y) }
+}
+
+spec fn Pen.glyph(self, letter: Char) -> Glyph? {
+  font = try @font
+  Glyph { mark: Mark { x: @x, y: @y, letter, face: font.face }, width: try font.widths.get(letter) }
+}
+
+spec fn Machine.pen(self) -> Pen {
+  Pen { x: @position.x, y: @position.y, font: @font, saved: @saved, ink: @placed }
 }
