@@ -141,3 +141,34 @@ spec fn after_widths(bytes: [u8]) -> [u8] {
 spec fn after_bytes(bytes: [u8], count: Int) -> [u8] {
   if 0 <= count <= bytes.size { bytes[count..] } else { [] }
 }
+
+// A table can't be read in two ways.
+pub proof fn table_is_unambiguous(font_table: [u8], one: Fonts, other: Fonts) {
+  require holds_fonts(font_table, one) and holds_fonts(font_table, other)
+
+  claim identical(one, other)
+
+  maps_go_by_entries()
+  prove one.size == other.size
+  prove every at, entry in one.entry_list() {
+    identical(entry.value, other.entry_list()[at].value)
+  } by {
+    font_is_unambiguous(
+      after_fonts(font_table, at),
+      entry.key,
+      entry.value,
+      other.entry_list()[at].value,
+    )
+  }
+
+  prove identical(one.entry_list(), other.entry_list())
+}
+
+proof fn font_is_unambiguous(bytes: [u8], number: Int, one: Font, other: Font) {
+  require starts_with_font(bytes, number, one) and starts_with_font(bytes, number, other)
+
+  claim identical(one, other)
+
+  maps_go_by_entries()
+  prove one.widths.entry_list() == other.widths.entry_list()
+}
