@@ -30,6 +30,10 @@ Options is cli.Cli {
 // The ways that a run can fail. Each holds the message for the user.
 type Failure = invalid_file(Text) | cannot_start(Text) | output_lost(Text)
 
+// The program changes no file, other than by the save that `compare` makes.
+claim never uses files except [files.read, io.save]
+claim never uses io.save except [compare]
+
 fn read_with<T: Owned>(path: Path, interpret: fn([u8]) -> T fails edition.Invalid) -> T {
   file = io.read(path) catch e { fail Failure.cannot_start(e.unquoted()) }
   interpret(file) catch e { fail Failure.invalid_file("{path.display()}: {e.reason}") }
@@ -42,6 +46,29 @@ fn print(text: Str) {
 }
 
 fn compare(old_path: Path, new_path: Path, out: Path?, pages_per_sheet: PagesPerSheet) {
+  // Only --out is written, and only once it's known to be neither edition.
+  claim before io.save(saved, _, _) {
+    out == saved
+      and io.is_same_file(old_path, saved) returned false
+      and io.is_same_file(new_path, saved) returned false
+  }
+
+  // What's saved is the replacements for the two files that were read.
+  claim before io.save(_, file, _) {
+    any io.read(first, _) returned old_file {
+      first == old_path and any io.read(second, _) returned new_file {
+        second == new_path
+          and edition.read(old_file) returns was
+          and edition.read(new_file) returns now
+          and file == format.encode_replacements(
+            replacements.gather(now.book, sheets.plan(was.pages, now.pages, pages_per_sheet))
+          )
+      }
+    }
+  }
+
+  claim if succeeds and out is not none { io.save returned _ }
+
   before = read_with(old_path, edition.read)
   after = read_with(new_path, edition.read)
   plan = sheets.plan(before.pages, after.pages, pages_per_sheet)
