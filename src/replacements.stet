@@ -2,7 +2,7 @@
 // font table, so the typesetter's own bytes are passed on as they are.
 must only panic explicitly
 
-import ./edition { Invalid }
+import ./edition { Edition, Invalid }
 import ./format { Book, Replacements, Sheet }
 import ./page { Page }
 import ./sheets { PagesPerSheet, Plan }
@@ -37,6 +37,29 @@ pub fn gather(book: Book, plan: Plan) -> Replacements {
     page_count: book.pages.size,
     sheets: plan.remake.map(index => sheet_at(book, index, plan.pages_per_sheet)),
   }
+}
+
+// The author is never left with a wrong page. The sheet that should hold each page of the new
+// edition is either replaced, and prints that page in its place, or was right already.
+pub proof fn no_page_is_left_wrong(
+  before: Edition,
+  after: Edition,
+  size: PagesPerSheet,
+  index: Size,
+) {
+  require index < after.pages.size
+
+  spec saved = gather(after.book, sheets.plan(before.pages, after.pages, size))
+  spec number = index / size + 1
+  claim every sheet in saved.sheets {
+    if sheet.number == number {
+      page.ink_of(after.fonts, sheet.pages[index % size]) == after.pages[index]
+    }
+  }
+
+  claim saved.sheets.any(sheet => sheet.number == number)
+    or (sheets.has_sheet(before.pages, number - 1, size)
+      and sheets.looks_same(before.pages, after.pages, index))
 }
 
 fn sheet_at(book: Book, index: Int, pages_per_sheet: PagesPerSheet) -> Sheet {
