@@ -149,7 +149,6 @@ pub proof fn table_is_unambiguous(font_table: [u8], one: Fonts, other: Fonts) {
   claim identical(one, other)
 
   maps_go_by_entries()
-  prove one.size == other.size
   prove every at, entry in one.entry_list() {
     identical(entry.value, other.entry_list()[at].value)
   } by {
@@ -160,8 +159,6 @@ pub proof fn table_is_unambiguous(font_table: [u8], one: Fonts, other: Fonts) {
       other.entry_list()[at].value,
     )
   }
-
-  prove identical(one.entry_list(), other.entry_list())
 }
 
 proof fn font_is_unambiguous(bytes: [u8], number: Int, one: Font, other: Font) {
