@@ -36,23 +36,33 @@ Two editions of 1,400 pages take about a second, and about 700 MB of memory.
 
 ## What's proved
 
-Once the pages have been resolved into marks:
+Reading a book:
 
-- A page is counted as changed exactly when one edition has a mark on it that the other lacks. A mark is a letter, a font's name and size, and an exact position.
-- Each page of the new edition is on a sheet that's remade, or already looks right on an old sheet. Any old ink past the end of the new edition is on a sheet that's remade or dropped.
+- A book is accepted exactly when it keeps the rules of FORMAT.md: its signature, checksum, lengths, fonts and commands. No page or font is lost or made up, and no byte is left over. Damage that keeps all of those rules, checksum included, can't be seen.
+- Page n has exactly the marks that the commands of the book's page n place, in that book's fonts. A mark is a letter, a font's name and size, and an exact position. A position that would leave the 32-bit range is refused.
+
+Choosing the sheets:
+
+- A page is counted as changed exactly when one edition has a mark on it that the other lacks.
+- Each page of the new edition is in its place on a replacement sheet, or already looks right on an old sheet. Any old ink past the end of the new edition is on a sheet that's remade or dropped.
 - A sheet is only remade if it has a changed page or the old edition didn't have it. It's dropped exactly when only the old edition has it.
+- The changed pages, and the sheets to remake and to drop, are in ascending order, with none twice.
 
-About the files:
+Saving them:
 
-- The replacements that are gathered for those sheets have every page of each, in order and byte for byte, with the new edition's fonts. Their file reads back as exactly what was put in it.
-- A book is only accepted if its checksum is right.
-- A move is exact, or is refused if it would leave the 32-bit range.
+- The replacements have every page of each sheet, in order and byte for byte, with the new edition's fonts. Their file reads back as exactly what was put in it.
+- A comparison with `--out` only succeeds once it has saved just those replacements, for the two files that it read.
+- Nothing else is saved, and that's only saved after the system has said that `--out` is neither edition.
+
+The proofs start after the command line has been read, and stop at the call that saves the file. They say nothing about what's printed, or about a run that panics or runs out of memory. They rest on FORMAT.md as it's restated in the `spec` functions of src/fields.stet, format.stet, fonts.stet and page.stet, and take CRC-32, varints and white space from Stet's library.
 
 ## What's only tested
 
-- Reading a book's fonts and pages, and running their commands, against worked examples, a simple model and a separate typesetter (test/typesetter.py).
-- Finding lines and words, telling changed words from moved text, and the wording of the report. These go by spacing, so an odd layout can make them wrong (see NOTES.md), but they have no say in which sheets are remade.
-- That the command joins the proved parts rightly, so that swapping its replacements into the old book gives the new one.
-- That an edition is never overwritten, and that a crash or a power cut never leaves half a file.
+- That those `spec` functions say what FORMAT.md means. The reader is tried on worked examples, a simple model and a separate typesetter (test/typesetter.py).
+- That a changed word is never passed off as movement. Drawn corrections are made to text with hyphenation, footnotes and italics, and every letter and the order of the words have to be accounted for.
+- That text which only reflows has no changed words, even past renumbered footnotes, at a word's own hyphen or onto a page that only one edition has.
+- Finding lines, words, heads and footnotes, and the wording of the report. These go by spacing, so an odd layout can make them wrong (see NOTES.md), but they have no say in which sheets are remade.
+- Reading the command line, printing the lists of pages and sheets, `show`, and the exit codes.
+- That a link to an edition counts as that edition, and that a crash or a power cut never leaves half a file.
 
 That every changed page has an explanation is checked on every run.
