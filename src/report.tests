@@ -151,3 +151,8 @@ test "lines that jump over an unchanged page have changed order" {
     "line 4 slid down 36",
   ]
 }
+
+test "a line that stays while more lines jump over it is the one that's out of order" {
+  expect explained("a;b;c;x", ";;;x;a;b;c")
+    == ["Page 1: lines changed order", "line 1 stayed, out of order", "lines 2-4 slid down 48"]
+}
