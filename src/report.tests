@@ -156,3 +156,9 @@ test "a line that stays while more lines jump over it is the one that's out of o
   expect explained("a;b;c;x", ";;;x;a;b;c")
     == ["Page 1: lines changed order", "line 1 stayed, out of order", "lines 2-4 slid down 48"]
 }
+
+test "an accent that moves to the next letter changes its word" {
+  // A centered accent starts after a wide letter's left edge, and before a narrow one's.
+  expect explained("p~´<ais", "pa<´~is")
+    == ["Page 1: words changed", `line 1: "pa´is" has an accent or an overstrike moved`]
+}
