@@ -125,3 +125,26 @@ test "a word that jumps over an unchanged line of a footnote is a change" {
   expect edits("a;b;c;_do _not;_x;_go _on;;1", "a;b;c;_do;_x;_not _go _on;;1") == "not>, >not"
   expect edits("a;b;c;_to _32-;_x;_or _64;;1", "a;b;c;_to _32- _or;_x;_64;;1") == "or>, >or"
 }
+
+// An accent stands beside a letter, or is over it, though not always at its very edge.
+table Offset | printed: Str {
+  beside     | "´~~~~~"
+  far_left   | "<<´~~"
+  left       | "<´~"
+  flush      | "´"
+  right      | "~´<"
+  far_right  | "~~´<<"
+}
+
+fn accented(at: Int, offset: Offset) -> Text { "{"pais"[..at]}{offset.printed}{"pais"[at..]}" }
+
+test "a word has changed if its accent goes with another letter, and not if it only reflows" {
+  (old_at, old_offset) = (each(0..4), each(Offset.all))
+  (new_at, new_offset) = (each(0..4), each(Offset.all))
+  found = edits("el {accented(old_at, old_offset)} es", "el;{accented(new_at, new_offset)} es")
+  if old_at != new_at or (old_offset is :beside) != (new_offset is :beside) {
+    expect not found.is_empty()
+  } else if old_offset == new_offset {
+    expect found.is_empty()
+  }
+}
