@@ -20,7 +20,7 @@
 - If nothing has to be remade, `--out` still writes a file, with no sheets, so that an older one isn't sent by mistake.
 - A line is the marks on one baseline, with any that are nearer to it than three quarters of the smaller type's size. Columns side by side are read as one line. Running heads and page numbers count as lines.
 - A gap of a sixth of the font's size or more ends a word. Punctuation is part of its word.
-- A word has changed if its letters, their fonts or their height above the baseline have. Other spacing, or a hyphen at the end of a line, only makes its line "reflowed".
+- A word has changed if its letters, their fonts or their height above the baseline have, or which of them are printed over each other, as an accent and its letter are. Other spacing, or a hyphen at the end of a line, only makes its line "reflowed".
 - A hyphen at the end of a line may be the typesetter's, be inside a word or end one, and is read whichever way matches the other edition. So "re-" above "sign" matches "resign", "re-sign" and "re- sign". If no way does, both parts are quoted, unless the first stands before a space in the other edition.
 - A running head or a page number is a line on a baseline where most of the book's lines come first or last on their page, and are set apart from the rest. It's compared with the one on the same page, so a head that now names another chapter is changed words. One that only one edition has on a page is kept apart from the text around it. It's added or removed words, unless the other edition has it to spare on another page. So a line of text that comes to stand where the heads or numbers do is reported as removed and added.
 - Text may flow past heads, page numbers and footnotes, which are the smaller type that ends a page. Whole lines that pass any other line, such as a caption, are "out of order". Single words that do are reported as removed and added, and so is a lone line of fewer than four words.

@@ -6,13 +6,14 @@ import ./page { Glyph, Mark, Page }
 // `size` is that of the largest font. `glyphs` go from left to right, and there's at least one.
 pub data Line { baseline: Int, size: Int, glyphs: List<Glyph> }
 
-// `rise` is how far the letter is above its line's baseline.
-pub data Letter { char: Char, face: Frozen<Face>, rise: Int }
+// `rise` is how far the letter is above its line's baseline. It `is_stacked` if it shares its place
+// with the one before it, as a letter and its accent do. Either of those may come first.
+pub data Letter { char: Char, face: Frozen<Face>, rise: Int, is_stacked: Bool }
 
 pub data Word { letters: List<Letter> }
 
-// How a line looks, wherever it's put. Each letter comes with its distance from the line's left.
-pub type Shape = List<(Int, Letter)>
+// How a line looks, wherever it's put. Each mark is measured from the line's left and baseline.
+pub type Shape = List<(Int, Int, Char, Frozen<Face>)>
 
 // Glyphs that have exactly the same y. `size` is that of the largest.
 data Row { y: Int, size: Int, glyphs: [Glyph] }
@@ -60,26 +61,40 @@ fn line_of(rows: [Row], main: Row) -> Line {
 pub fn Line.left(self) -> Int { @glyphs[0].mark.x }
 
 pub fn Line.shape(self) -> Shape {
-  @glyphs.map(glyph => (glyph.mark.x - @left(), @letter(glyph.mark)))
-}
-
-fn Line.letter(self, mark: Mark) -> Letter {
-  Letter { char: mark.letter, face: mark.face, rise: @baseline - mark.y }
+  @glyphs.map(glyph => {
+    Mark { x, y, letter, face } = glyph.mark
+    (x - @left(), y - @baseline, letter, face)
+  })
 }
 
 pub fn Line.words(self) -> List<Word> {
   var words = List<Word>(), right_edge = @left()
-  for glyph in @glyphs {
+  for at, glyph in @glyphs {
     mark = glyph.mark
     if words.is_empty() or is_word_space(mark.x - right_edge, mark.face) {
       words.push(Word { letters: [] })
     }
 
-    words[words.size - 1].letters.push(@letter(mark))
+    words[words.size - 1].letters.push(Letter {
+      char: mark.letter,
+      face: mark.face,
+      rise: @baseline - mark.y,
+      is_stacked: @glyphs.get(at - 1) is some(previous) and are_stacked(previous, glyph),
+    })
+
     right_edge = max(right_edge, Int(mark.x) + glyph.width)
   }
 
   words
+}
+
+// Kerning doesn't take one letter as far as the middle of another.
+fn are_stacked(one: Glyph, other: Glyph) -> Bool {
+  covers_middle(one, other) or covers_middle(other, one)
+}
+
+fn covers_middle(one: Glyph, other: Glyph) -> Bool {
+  0 <= Int(other.mark.x) + other.width / 2 - one.mark.x < one.width
 }
 
 // Anything narrower than a sixth of the font's size is kerning.

@@ -60,12 +60,18 @@ fn replacement(was: Phrase, now: Phrase) -> Text {
     "{quoted(was)} became {quoted(now)}"
   } else if font_names(was) != font_names(now) {
     "{quoted(now)} went from {font_names(was)} to {font_names(now)}"
+  } else if stacking(was) != stacking(now) {
+    "{quoted(now)} has an accent or an overstrike moved"
   } else {
     "{quoted(now)} has letters raised, lowered or in another font"
   }
 }
 
 fn spelling(phrase: Phrase) -> List<Text> { phrase.words.map(word => word.text()) }
+
+fn stacking(phrase: Phrase) -> List<Bool> {
+  phrase.words.flat_map(word => word.letters.map(letter => letter.is_stacked))
+}
 
 fn font_names(phrase: Phrase) -> Text {
   faces = Set.of(phrase.words.flat_map(word => word.letters.map(letter => letter.face)))
