@@ -162,3 +162,20 @@ test "an accent that moves to the next letter changes its word" {
   expect explained("p~´<ais", "pa<´~is")
     == ["Page 1: words changed", `line 1: "pa´is" has an accent or an overstrike moved`]
 }
+
+test "chapter titles that were swapped haven't only moved, even if their pages have" {
+  (choose, drain) = ("*how *to *choose *one", "*how *to *drain *one")
+  report = explained(
+    ";;{choose};;a;b|c;d;e;f;g;h|;;{drain};;i;j|k;l;m;n;o;p",
+    "|;;{drain};;a;b|c;d;e;f;g;h|;;{choose};;i;j|k;l;m;n;o;p",
+  )
+  expect report.has("Page 2: lines changed order") and report.has("Page 4: lines changed order")
+}
+
+test "a chapter's title isn't said to have changed when it takes the page of another" {
+  report = explained(
+    ";;*Pumps;;a;b|c;d;e;f;g;h|;;*Winter;;i;j|k;l;m;n;o;p",
+    "||;;*Pumps;;a;b|c;d;e;f;g;h|;;*Winter;;i;j|k;l;m;n;o;p",
+  )
+  expect report.has("Page 3: text only moved")
+}

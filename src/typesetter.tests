@@ -44,8 +44,9 @@ fn command(byte: u8, operand: u64) -> List<u8> {
 }
 
 // Sets each text as a line of Roman 10, with 12 between baselines and 4 between words. An empty
-// text leaves a gap. `/` switches to Italic, `^` to a superscript and `_` to a subscript, until
-// the word ends. `~` is one more unit of space, and `<` is one less. `´` goes over the next letter.
+// text leaves a gap. Until the word ends, `/` switches to Italic, `^` to a superscript and `_` to a
+// subscript, and `*` raises it by 3. `~` is one more unit of space, and `<` is one less. `´` goes
+// over the next letter.
 pub fn page_of(lines: [Str]) -> List<u8> {
   var out = List<u8>()
   for line in lines {
@@ -65,6 +66,7 @@ fn word_of(word: Str) -> List<u8> {
       '~' => out += right(1)
       '<' => out += right(-1)
       '´' => out += put(letter)
+      '*' => (out, drop) = (out + down(-3), drop - 3)
       '^' | '_' => {
         step = if letter == '^' { -4 } else { 2 }
         out += select(2) + down(step)
