@@ -351,3 +351,45 @@ test "no change is passed off as movement among hyphens, footnotes and italics" 
   )
   expect text.contains("out of order") == changes.moves.any(move => not move.is_in_order)
 }
+
+type PageCount = Int where 0 <= it <= 3
+data Chapter { pages_after_first: PageCount, has_long_title: Bool }
+type Chapters = List<Chapter> where 1 <= it.size <= 5
+
+// Each title stands part of the way down its chapter's first page, between two rows of the others.
+fn with_titles(chapters: [Chapter], titles: [Text]) -> Text {
+  var pages = List<Text>()
+  for at, chapter in chapters {
+    pages.push(";;{titles[at]};;a{at};b{at}")
+    for page in 0..chapter.pages_after_first {
+      pages.push(List.filled_by(6, row => "c{at}.{page}.{row}").join(";"))
+    }
+  }
+
+  pages.join("|")
+}
+
+test "chapters' titles are compared as text, wherever their pages go" (
+  chapters: Chapters,
+  swapped: (u8, u8),
+  blank_pages: PageCount,
+) {
+  titles = List.filled_by(
+    chapters.size,
+    at => "*Title{at}{if chapters[at].has_long_title { " *of *a *chapter" } else { "" }}",
+  )
+  var new_titles = copy titles
+  new_titles.swap(Int(swapped.0) % titles.size, Int(swapped.1) % titles.size)
+
+  changes = changes_between(
+    with_titles(chapters, titles),
+    "|".repeat(blank_pages) + with_titles(chapters, new_titles),
+  )
+  has_only_moved = changes.words.is_empty() and changes.moves.all(move => move.is_in_order)
+  if new_titles != titles {
+    expect not has_only_moved
+  } else if chapters.sum(chapter => chapter.pages_after_first) >= chapters.size {
+    // With fewer pages of plain text than that, the titles can't be told from running heads.
+    expect has_only_moved
+  }
+}
