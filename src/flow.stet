@@ -14,7 +14,8 @@ pub data Passage { before: List<Int>, after: List<Int> }
 pub data Flow { pairs: List<LinePair> = [], passages: List<Passage> = [] }
 
 pub fn follow(pairing: Pairing) -> Flow {
-  var flow = Flow {}, body = List<LinePair>(), footnotes = List<LinePair>()
+  var flow = Flow {}
+  var body = List<LinePair>(), footnotes = List<LinePair>(), margins = List<LinePair>()
   for new_index, now in pairing.after {
     old_index = now.partner else continue
     was = pairing.before[old_index]
@@ -22,7 +23,7 @@ pub fn follow(pairing: Pairing) -> Flow {
     if was.shape_id != now.shape_id {
       flow.passages.push(Passage { before: [old_index], after: [new_index] })
     } else if was.role is :margin and now.role is :margin {
-      flow.pairs.push(pair)
+      margins.push(pair)
     } else if was.role is :footnote and now.role is :footnote {
       footnotes.push(pair)
     } else {
@@ -33,9 +34,10 @@ pub fn follow(pairing: Pairing) -> Flow {
   mark_out_of_order(edit body, pairing)
   mark_out_of_order(edit footnotes, pairing)
   fixed_points = body.filter(pair => pair.is_in_order)
+  mark_stray_margins(edit margins, pairing, fixed_points)
   passed = passed_footnotes(pairing, fixed_points)
   flow.passages += passages_between(pairing, fixed_points, passed) + passed.values()
-  flow.pairs += body + footnotes
+  flow.pairs += margins + body + footnotes
   flow
 }
 
@@ -53,6 +55,34 @@ fn mark_out_of_order(edit pairs: List<LinePair>, pairing: Pairing) {
   for change in diff.items(candidates.sorted(), pairs.map(pair => pair.old_index)) {
     if change is :added(at) { pairs[at].is_in_order = false }
   }
+}
+
+// A line that's only once in the margins may be the title of a short chapter. So it's out of order
+// if it passes text to reach another page, and none of its old page's text goes there too.
+fn mark_stray_margins(edit margins: List<LinePair>, pairing: Pairing, fixed_points: [LinePair]) {
+  text_moves = Set.of(fixed_points.map(pair => pair.pages(pairing)))
+  repeated = repeated_margins(pairing.before).union(repeated_margins(pairing.after))
+  for edit pair in margins {
+    (from, to) = pair.pages(pairing)
+    pair.is_in_order = from == to
+      or text_moves.has((from, to))
+      or repeated.has(pairing.after[pair.new_index].shape_id)
+      or not is_across(fixed_points, pair.old_index, pair.new_index)
+  }
+}
+
+// Returns the shapes that are in the margins more than once.
+fn repeated_margins(lines: [BookLine]) -> Set<Int> {
+  var counts = Map<Int, Int>()
+  for line in lines {
+    if line.role is :margin { counts.increment(line.shape_id) }
+  }
+
+  Set.of(counts.filter((_, count) => count > 1).keys())
+}
+
+fn LinePair.pages(self, pairing: Pairing) -> (Int, Int) {
+  (pairing.before[@old_index].place.page, pairing.after[@new_index].place.page)
 }
 
 // The two lines are on opposite sides of one of `pairs`, which are in order.

@@ -46,3 +46,10 @@ test "heads and page numbers that only one edition has don't interrupt the body"
   // A chapter's first page has no head, and here it comes a page later.
   expect passages("one;;a;b c|;;d;e", "one;;a;b|one;;c|;;d;e") == "[2]>[2, 4] []>[3]"
 }
+
+test "text flows past a page number that goes along with its page" {
+  follows = flow_of("a b;c;d;e;;p 1 of 2|f;g;h", "||a;b;c;d;;p 1 of 2|e;f;g;h")
+  expect follows.pairs.all(pair => pair.is_in_order)
+  expect follows.passages
+    == [Passage { before: [0], after: [0, 1] }, Passage { before: [3], after: [5] }]
+}

@@ -5,21 +5,33 @@ import ./lines { Line }
 // A `margin` line is a running head or a page number.
 pub type Role = body | margin | footnote
 
-// Returns the baselines on which most of a book's lines are at the top or the bottom of their page,
-// and set apart from the rest. One page can't tell that from a heading or a short paragraph.
+// Returns the baselines on which most pages that reach them begin or end, with a line that's set
+// apart from the rest. One page can't tell that from a chapter's title or a short paragraph.
 pub fn margin_baselines(pages: [List<Line>]) -> Set<Int> {
-  var votes = Map<Int, Int>()
+  var votes = Map<Int, Int>(), tops = List<Int>(), bottoms = List<Int>()
   for page in pages {
     if page.size < 2 { continue }
-    last = page.size - 1
-    for at, line in page {
-      is_apart = (at == 0 and are_set_apart(line, page[1]))
-        or (at == last and are_set_apart(page[last - 1], line))
-      votes.get_or_insert(line.baseline, 0) += if is_apart { 1 } else { -1 }
-    }
+    (first, last) = (page[0], page[page.size - 1])
+    votes.get_or_insert(first.baseline, 0) += vote(first, page[1])
+    votes.get_or_insert(last.baseline, 0) += vote(page[page.size - 2], last)
+    tops.push(first.baseline)
+    bottoms.push(last.baseline)
   }
 
-  Set.of(votes.filter((_, balance) => balance > 0).keys())
+  tops.sort()
+  bottoms.sort()
+  var margins = Set<Int>()
+  for baseline, balance in votes {
+    pages_across = tops.partition_point(top => top < baseline)
+      - bottoms.partition_point(bottom => bottom <= baseline)
+    if balance > pages_across { margins.add(baseline) }
+  }
+
+  margins
+}
+
+fn vote(above: Line, below: Line) -> Int {
+  if are_set_apart(above, below) { 1 } else { -1 }
 }
 
 // The lines of a paragraph are seldom more than one and a half times their size apart.
