@@ -179,3 +179,9 @@ test "a chapter's title isn't said to have changed when it takes the page of ano
   )
   expect report.has("Page 3: text only moved")
 }
+
+test "small type that jumps over whole pages has changed order" {
+  command = "_rm _-r _old _files"
+  report = explained("a;b;c;{command}|d;e;f|g;h;i", "a;b;c|d;e;f|g;h;i;{command}")
+  expect report.has("Page 1: lines changed order") and report.has("Page 3: lines changed order")
+}
