@@ -393,3 +393,25 @@ test "chapters' titles are compared as text, wherever their pages go" (
     expect has_only_moved
   }
 }
+
+// Sets 24 lines on pages of this depth, with a line of small type at the foot of one page.
+fn with_small_type(depth: Int, page: Int) -> Text {
+  lines = List.filled_by(24, at => "text of line {at}")
+  var pages = lines.chunks(depth).map(rows => rows.join(";"))
+  pages[page] += ";_one _small _last _line"
+  pages.join("|")
+}
+
+test "small type may go along with a line of its page, or on to the next page, and no further" {
+  (old_depth, new_depth) = (each(3, 4), each(3, 4))
+  (old_page, new_page) = (each(0..6), each(0..6))
+  changes =
+    changes_between(with_small_type(old_depth, old_page), with_small_type(new_depth, new_page))
+  is_in_order = changes.moves.all(move => move.is_in_order)
+
+  // How many lines lie between its old page and its new one. It's negative if they share any.
+  distance = max(old_page * old_depth, new_page * new_depth)
+    - min((old_page + 1) * old_depth, (new_page + 1) * new_depth)
+  expect changes.words.is_empty()
+  expect is_in_order == (distance <= 0 or old_page == new_page)
+}
