@@ -35,6 +35,7 @@ pub fn follow(pairing: Pairing) -> Flow {
   mark_out_of_order(edit footnotes, pairing)
   fixed_points = body.filter(pair => pair.is_in_order)
   mark_stray_margins(edit margins, pairing, fixed_points)
+  mark_stray_footnotes(edit footnotes, pairing, fixed_points)
   passed = passed_footnotes(pairing, fixed_points)
   flow.passages += passages_between(pairing, fixed_points, passed) + passed.values()
   flow.pairs += margins + body + footnotes
@@ -71,6 +72,22 @@ fn mark_stray_margins(edit margins: List<LinePair>, pairing: Pairing, fixed_poin
   }
 }
 
+// A footnote that changes pages only passes text on the page that it goes down to, or comes up
+// from. Small type that goes further may be a listing that was moved.
+fn mark_stray_footnotes(
+  edit footnotes: List<LinePair>,
+  pairing: Pairing,
+  fixed_points: [LinePair],
+) {
+  for edit pair in footnotes {
+    (from, to) = pair.pages(pairing)
+    (old_rank, new_rank) = ranks(fixed_points, pair.old_index, pair.new_index)
+    if from == to or old_rank == new_rank { continue }
+    (passed_from, passed_to) = fixed_points[min(old_rank, new_rank)].pages(pairing)
+    if passed_from != from and passed_to != to { pair.is_in_order = false }
+  }
+}
+
 // Returns the shapes that are in the margins more than once.
 fn repeated_margins(lines: [BookLine]) -> Set<Int> {
   var counts = Map<Int, Int>()
@@ -87,8 +104,16 @@ fn LinePair.pages(self, pairing: Pairing) -> (Int, Int) {
 
 // The two lines are on opposite sides of one of `pairs`, which are in order.
 fn is_across(pairs: [LinePair], old_index: Int, new_index: Int) -> Bool {
-  pairs.partition_point(pair => pair.old_index < old_index)
-    != pairs.partition_point(pair => pair.new_index < new_index)
+  (old_rank, new_rank) = ranks(pairs, old_index, new_index)
+  old_rank != new_rank
+}
+
+// Returns how many of `pairs` come before each of the two lines.
+fn ranks(pairs: [LinePair], old_index: Int, new_index: Int) -> (Int, Int) {
+  (
+    pairs.partition_point(pair => pair.old_index < old_index),
+    pairs.partition_point(pair => pair.new_index < new_index),
+  )
 }
 
 // A changed footnote can stay on its page while a fixed point spills past it, which would put its
