@@ -185,3 +185,10 @@ test "small type that jumps over whole pages has changed order" {
   report = explained("a;b;c;{command}|d;e;f|g;h;i", "a;b;c|d;e;f|g;h;i;{command}")
   expect report.has("Page 1: lines changed order") and report.has("Page 3: lines changed order")
 }
+
+test "a phrase that's repeated doesn't make text that only reflows look changed" {
+  expect explained(
+    "first;turn off the power;then drain it and turn;off the power",
+    "first turn off;the power then;drain it and;turn off the power",
+  ) == ["Page 1: text only moved", "lines 1-4 reflowed"]
+}
