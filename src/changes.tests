@@ -225,6 +225,37 @@ test "no change of wording is passed off as movement" (
   }
 }
 
+// Phrases that come again and again, so that lines look alike by chance.
+table Stock | text: Str {
+  brace     | "}"
+  end       | "it."
+  warning   | "turn off the power"
+  pointer   | "as in the table"
+}
+
+test "one correction is all that's reported, however often the text repeats itself" (
+  phrases: List<Stock>,
+  position: u8?,
+  old_layout: Layout,
+  new_measure: Measure,
+) {
+  words = phrases.flat_map(phrase => phrase.text.words().map(word => copy word))
+  var corrected = copy words
+  if position is some(at) { corrected.insert(Int(at) % (words.size + 1), "FIXED") }
+
+  // The heads differ, since the report can't say that text flowed through an unchanged page.
+  layout = Layout { ..old_layout, hyphenates: false }
+  changes = changes_between(
+    typeset(words, layout),
+    typeset(corrected, Layout { ..layout, measure: new_measure }).replace("Head", "~Head"),
+  )
+
+  (removed, added) = reported_words(changes)
+  expect body_letters(removed) == ""
+  expect body_letters(added) == if position is none { "" } else { "FIXED" }
+  expect changes.moves.all(move => move.is_in_order)
+}
+
 // Words that are easily taken for one another, or for the running head. There's no "xray", since no
 // reader could tell whether "x-" above "ray" was that or "x-ray".
 table Tricky | text: Str {
