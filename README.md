@@ -32,7 +32,7 @@ A sheet holds 16 pages unless you say otherwise, and without `--out` nothing is 
 
 The exit code is 0 whether or not the editions differ. It's 1 for a damaged book, 2 for a wrong command line or a file that can't be read, and 3 if the output couldn't be written.
 
-Two editions of 1,400 pages take about a second, and about 700 MB of memory.
+Two editions of 1,400 pages take about two seconds, and about 1 GB of memory.
 
 ## What's proved
 

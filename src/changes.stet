@@ -1,4 +1,5 @@
 // Works out why pages look different: which words changed, and which text only moved.
+import ./coincidences
 import ./flow { LinePair }
 import ./lines { Word }
 import ./page { Page }
@@ -22,6 +23,26 @@ pub data Changes {
 
 pub fn find(before: [Page], after: [Page], changed_pages: [Int]) -> Changes {
   paired = pairing.pair_lines(before, after, changed_pages)
+  trusting = explain(paired)
+  doubted = coincidences.find(paired)
+  if doubted.is_empty() { return trusting }
+
+  // Among repeated words, a pair may be right after all. So it's only parted if less then differs.
+  wary = explain(paired.without(doubted))
+  if wary.extent() < trusting.extent() { wary } else { trusting }
+}
+
+// How many words have changed, and how many lines are out of order.
+fn Changes.extent(self) -> (Int, Int) {
+  word_count = @words.sum(change => match change {
+    :replaced(was, now) => was.words.size + now.words.size
+    :removed(phrase) | :added(phrase) => phrase.words.size
+  })
+
+  (word_count, @moves.sum(move => if move.is_in_order { 0 } else { move.line_count }))
+}
+
+fn explain(paired: Pairing) -> Changes {
   followed = flow.follow(paired)
   var changes = Changes {}, pairs = followed.pairs
   for passage in followed.passages {

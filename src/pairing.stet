@@ -20,7 +20,7 @@ Place is Ordered
 // lines.
 pub data BookLine {
   place: Place,
-  line: Line,
+  line: Frozen<Line>,
   role: Role,
   shape_id: Int,
   partner: Int? = none,
@@ -47,10 +47,19 @@ pub fn pair_lines(before: [Page], after: [Page], changed_pages: [Int]) -> Pairin
   pairing.pair_runs()
   pairing.pair_in_place(_ => true)
   pairing.pair_anywhere()
-
-  count_footnotes(edit pairing.before, pairing.after)
-  count_footnotes(edit pairing.after, pairing.before)
+  pairing.count_footnotes()
   pairing
+}
+
+// Returns the pairing with these lines of the new edition parted from their partners.
+pub fn Pairing.without(self, new_indexes: Set<Int>) -> Pairing {
+  var rest = copy self
+  for index in new_indexes {
+    if rest.after[index].partner.take() is some(partner) { rest.before[partner].partner = none }
+  }
+
+  rest.count_footnotes()
+  rest
 }
 
 fn book_lines(pages: [Page], edit shapes: Map<Shape, Int>) -> List<BookLine> {
@@ -63,7 +72,7 @@ fn book_lines(pages: [Page], edit shapes: Map<Shape, Int>) -> List<BookLine> {
       unused_id = shapes.size
       shape_id = shapes.get_or_insert(line.shape(), unused_id)
       place = Place { page: page_index, line: index }
-      found.push(BookLine { place, line, role: roles[index], shape_id })
+      found.push(BookLine { place, line: Frozen.of(line), role: roles[index], shape_id })
     }
   }
 
@@ -85,7 +94,12 @@ fn confirm_margins(edit ours: List<BookLine>, theirs: [BookLine]) {
   }
 }
 
-fn count_footnotes(edit ours: List<BookLine>, theirs: [BookLine]) {
+fn Pairing.count_footnotes(edit self) {
+  count_footnotes_in(edit @before, @after)
+  count_footnotes_in(edit @after, @before)
+}
+
+fn count_footnotes_in(edit ours: List<BookLine>, theirs: [BookLine]) {
   var count = 0
   for edit line in ours {
     line.footnotes_before = count

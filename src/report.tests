@@ -192,3 +192,8 @@ test "a phrase that's repeated doesn't make text that only reflows look changed"
     "first turn off;the power then;drain it and;turn off the power",
   ) == ["Page 1: text only moved", "lines 1-4 reflowed"]
 }
+
+test "rows that stay among others just like them aren't said to have reflowed" {
+  expect explained("a;0 0 0;0 0 0;0 0 0;b", "A;0 1 0;0 0 0;0 0 0;B")
+    .all(line => not line.contains("reflowed"))
+}
