@@ -197,3 +197,15 @@ test "rows that stay among others just like them aren't said to have reflowed" {
   expect explained("a;0 0 0;0 0 0;0 0 0;b", "A;0 1 0;0 0 0;0 0 0;B")
     .all(line => not line.contains("reflowed"))
 }
+
+test "lines that spill in a double-spaced book have only moved" {
+  expect explained("a;;b;;c;;d;;e|f;;g;;h;;i", "x;;a;;b;;c;;d|e;;f;;g;;h;;i") == [
+    "Page 1: words changed",
+    `line 1: added "x"`,
+    "lines 2-5 slid down 24",
+    "old line 5 spilled onto page 2",
+    "Page 2: text only moved",
+    "line 1 came from page 1",
+    "lines 2-5 slid down 24",
+  ]
+}
