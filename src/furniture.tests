@@ -1,4 +1,5 @@
-import ./typesetter { resolved }
+import ./edition
+import ./typesetter { book_of, down, resolved, select, usual_fonts }
 
 fn roles_on_first_page(text: Str) -> List<Role> {
   pages = resolved(text).map(page => lines.find(page))
@@ -19,4 +20,27 @@ test "a line that's set apart isn't in the margin if other pages have text there
 test "a page's only line is in the margin if other pages have their numbers there" {
   expect roles_on_first_page(";;;7") == [:body]
   expect roles_on_first_page(";;;7|a;b;;8") == [:margin]
+}
+
+// Sets five lines that no other page has. Any head or number is `margin_gap` away from them.
+fn spaced_page(number: Int, leading: Int, margin_gap: Int, ends: (Role, Role)) -> List<u8> {
+  var commands = select(0)
+  if ends.0 is :margin { commands += concat(["head", down(margin_gap - leading)]) }
+  for row in 0..5 {
+    commands += concat([down(leading), "x".repeat(5 * number + row)])
+  }
+
+  if ends.1 is :margin { commands += concat([down(margin_gap), "{number}"]) }
+  commands
+}
+
+test "only heads and page numbers are in the margins, however far apart the lines are" {
+  leading = each(10..=30)
+  margin_gap = each(max(leading, 16), 2 * leading)
+  ends = (each(Role.body, Role.margin), each(Role.body, Role.margin))
+  book = book_of(usual_fonts(), [1, 2].map(n => spaced_page(n, leading, margin_gap, ends)))
+  pages = edition.read(book).pages.map(page => lines.find(page))
+
+  found = roles(pages[0], margin_baselines(pages))
+  expect (found[0], found[found.size - 1]) == ends and found.count(role => role is :body) == 5
 }
