@@ -8,12 +8,13 @@ pub type Role = body | margin | footnote
 // Returns the baselines on which most pages that reach them begin or end, with a line that's set
 // apart from the rest. One page can't tell that from a chapter's title or a short paragraph.
 pub fn margin_baselines(pages: [List<Line>]) -> Set<Int> {
+  habits = habits_of(pages)
   var votes = Map<Int, Int>(), tops = List<Int>(), bottoms = List<Int>()
   for page in pages {
     if page.size < 2 { continue }
     (first, last) = (page[0], page[page.size - 1])
-    votes.get_or_insert(first.baseline, 0) += vote(first, page[1])
-    votes.get_or_insert(last.baseline, 0) += vote(page[page.size - 2], last)
+    votes.get_or_insert(first.baseline, 0) += habits.vote(first, page[1])
+    votes.get_or_insert(last.baseline, 0) += habits.vote(last, page[page.size - 2])
     tops.push(first.baseline)
     bottoms.push(last.baseline)
   }
@@ -30,13 +31,41 @@ pub fn margin_baselines(pages: [List<Line>]) -> Set<Int> {
   margins
 }
 
-fn vote(above: Line, below: Line) -> Int {
-  if are_set_apart(above, below) { 1 } else { -1 }
+// `leading` is the usual distance between a book's lines, if it shows. `ends` counts the lines that
+// come first or last on a page, by `end_key`.
+data Habits { leading: Int?, ends: Map<(Int, List<Char>), Int> }
+
+fn habits_of(pages: [List<Line>]) -> Habits {
+  var gaps = List<Int>(), ends = Map<(Int, List<Char>), Int>()
+  for page in pages {
+    if page.size < 2 { continue }
+    for line in [page[0], page[page.size - 1]] { ends.increment(end_key(line)) }
+
+    // It takes three evenly spaced lines, none of which could be in a margin.
+    for at in 2..page.size - 2 {
+      gap = page[at].baseline - page[at - 1].baseline
+      if gap == page[at + 1].baseline - page[at].baseline { gaps.push(gap) }
+    }
+  }
+
+  Habits { leading: median(gaps), ends }
 }
 
-// The lines of a paragraph are seldom more than one and a half times their size apart.
-fn are_set_apart(above: Line, below: Line) -> Bool {
-  2 * (below.baseline - above.baseline) > 3 * max(above.size, below.size)
+fn median(numbers: [Int]) -> Int? { numbers.sorted().get(numbers.size / 2) }
+
+// A head or a page number is the same from page to page, apart from its digits.
+fn end_key(line: Line) -> (Int, List<Char>) {
+  letters = line.glyphs.map(glyph => glyph.mark.letter)
+  (line.baseline, letters.filter(letter => not letter.is_digit()))
+}
+
+// Returns 1 if a page's first or last line is set apart from its neighbor, and otherwise -1. The
+// lines of a paragraph are seldom more than one and a half times their size apart. In a book where
+// they are, a line has to be further off still, or to come again on another page.
+fn Habits.vote(self, end: Line, neighbor: Line) -> Int {
+  gap = (end.baseline - neighbor.baseline).abs()
+  is_usual = @leading is some(leading) and 4 * gap <= 5 * leading and @ends[end_key(end)] == 1
+  if 2 * gap > 3 * max(end.size, neighbor.size) and not is_usual { 1 } else { -1 }
 }
 
 // Returns the role of each of a page's lines. Footnotes are the small type that ends the page.
