@@ -209,3 +209,14 @@ test "lines that spill in a double-spaced book have only moved" {
     "lines 2-5 slid down 24",
   ]
 }
+
+test "text flows past footnotes that fill most of their page" {
+  notes = "_p;_q;_r;_s"
+  expect explained("a;b c;{notes}|d;e;f;g", "a;b;{notes}|c d;e;f;g") == [
+    "Page 1: text only moved",
+    "line 2 reflowed",
+    "1 word spilled onto page 2",
+    "Page 2: text only moved",
+    "line 1 reflowed",
+  ]
+}
