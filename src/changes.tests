@@ -446,3 +446,15 @@ test "small type may go along with a line of its page, or on to the next page, a
   expect changes.words.is_empty()
   expect is_in_order == (distance <= 0 or old_page == new_page)
 }
+
+test "text flows past footnotes, whatever share of the page they take" {
+  (text_count, note_count) = (each(2..6), each(0..12))
+  notes = List.filled_by(note_count, at => "_note{at}")
+  lines = List.filled_by(20, at => "text of line {at}")
+  editions = [text_count, text_count - 1].map(cut => {
+    "{(lines[..cut] + notes).join(";")}|{lines[cut..].join(";")}"
+  })
+
+  changes = changes_between(editions[0], editions[1])
+  expect changes.words.is_empty() and changes.moves.all(move => move.is_in_order)
+}
