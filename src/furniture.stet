@@ -5,9 +5,16 @@ import ./lines { Line }
 // A `margin` line is a running head or a page number.
 pub type Role = body | margin | footnote
 
+// Returns the role of each line of each page.
+pub fn roles(pages: [List<Line>]) -> List<List<Role>> {
+  margins = margin_baselines(pages)
+  text_size = median(pages.flat_map(page => page.map(line => line.size)))
+  pages.map(page => roles_on(page, margins, text_size))
+}
+
 // Returns the baselines on which most pages that reach them begin or end, with a line that's set
 // apart from the rest. One page can't tell that from a chapter's title or a short paragraph.
-pub fn margin_baselines(pages: [List<Line>]) -> Set<Int> {
+fn margin_baselines(pages: [List<Line>]) -> Set<Int> {
   habits = habits_of(pages)
   var votes = Map<Int, Int>(), tops = List<Int>(), bottoms = List<Int>()
   for page in pages {
@@ -68,11 +75,15 @@ fn Habits.vote(self, end: Line, neighbor: Line) -> Int {
   if 2 * gap > 3 * max(end.size, neighbor.size) and not is_usual { 1 } else { -1 }
 }
 
-// Returns the role of each of a page's lines. Footnotes are the small type that ends the page.
-pub fn roles(page: [Line], margins: Set<Int>) -> List<Role> {
+// Footnotes are the small type that ends the page. They may fill most of it, if the rest is in the
+// book's `text_size`.
+fn roles_on(page: [Line], margins: Set<Int>, text_size: Int?) -> List<Role> {
   var found = page.map(line => if margins.has(line.baseline) { Role.margin } else { Role.body })
-  if page.is_empty() { return found }
-  usual_size = page.map(line => line.size).sorted()[page.size / 2]
+  var usual_size = median(page.map(line => line.size)) else return found
+  for at, line in page {
+    if found[at] is :body and line.size == text_size { usual_size = max(usual_size, line.size) }
+  }
+
   for at in reverse 0..page.size {
     if found[at] is :margin { continue }
     if page[at].size >= usual_size { break }

@@ -3,7 +3,7 @@ import ./typesetter { book_of, down, resolved, select, usual_fonts }
 
 fn roles_on_first_page(text: Str) -> List<Role> {
   pages = resolved(text).map(page => lines.find(page))
-  roles(pages[0], margin_baselines(pages))
+  roles(pages)[0]
 }
 
 test roles_on_first_page {
@@ -41,6 +41,10 @@ test "only heads and page numbers are in the margins, however far apart the line
   book = book_of(usual_fonts(), [1, 2].map(n => spaced_page(n, leading, margin_gap, ends)))
   pages = edition.read(book).pages.map(page => lines.find(page))
 
-  found = roles(pages[0], margin_baselines(pages))
+  found = roles(pages)[0]
   expect (found[0], found[found.size - 1]) == ends and found.count(role => role is :body) == 5
+}
+
+test "a page that's all in small type has no footnotes" {
+  expect roles_on_first_page("_p;_q;_r|a;b;c;d") == [:body, :body, :body]
 }

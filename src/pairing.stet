@@ -64,15 +64,19 @@ pub fn Pairing.without(self, new_indexes: Set<Int>) -> Pairing {
 
 fn book_lines(pages: [Page], edit shapes: Map<Shape, Int>) -> List<BookLine> {
   lines_by_page = pages.map(page => lines.find(page))
-  margins = furniture.margin_baselines(lines_by_page)
+  roles = furniture.roles(lines_by_page)
   var found = List<BookLine>()
   for page_index, page in take lines_by_page {
-    roles = furniture.roles(page, margins)
     for index, line in take page {
       unused_id = shapes.size
       shape_id = shapes.get_or_insert(line.shape(), unused_id)
       place = Place { page: page_index, line: index }
-      found.push(BookLine { place, line: Frozen.of(line), role: roles[index], shape_id })
+      found.push(BookLine {
+        place,
+        line: Frozen.of(line),
+        role: roles[page_index][index],
+        shape_id,
+      })
     }
   }
 
