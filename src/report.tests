@@ -220,3 +220,8 @@ test "text flows past footnotes that fill most of their page" {
     "line 1 reflowed",
   ]
 }
+
+test "a line that now ends at a dash has only reflowed" {
+  expect explained("the pump—a big one", "the pump—;a big one")
+    == ["Page 1: text only moved", "lines 1-2 reflowed"]
+}

@@ -7,7 +7,7 @@ import ./page { Page }
 
 // Every font here has these letters, and each is half as wide as the font's size.
 fn alphabet() -> List<Char> {
-  List.filled_by(94, i => Char(u8(0x21 + i))) + "é´".char_list()
+  List.filled_by(94, i => Char(u8(0x21 + i))) + "é´–—\u{ad}".char_list()
 }
 
 pub fn font(number: u64, name: Str, size: u32) -> List<u8> {
@@ -46,7 +46,7 @@ fn command(byte: u8, operand: u64) -> List<u8> {
 // Sets each text as a line of Roman 10, with 12 between baselines and 4 between words. An empty
 // text leaves a gap. Until the word ends, `/` switches to Italic, `^` to a superscript and `_` to a
 // subscript, and `*` raises it by 3. `~` is one more unit of space, and `<` is one less. `´` goes
-// over the next letter.
+// over the next letter, and `\` prints a slash.
 pub fn page_of(lines: [Str]) -> List<u8> {
   var out = List<u8>()
   for line in lines {
@@ -65,6 +65,7 @@ fn word_of(word: Str) -> List<u8> {
       '/' => out += select(1)
       '~' => out += right(1)
       '<' => out += right(-1)
+      '\\' => out += set('/')
       '´' => out += put(letter)
       '*' => (out, drop) = (out + down(-3), drop - 3)
       '^' | '_' => {
