@@ -73,16 +73,25 @@ test "a word that ends in its own hyphen is told apart from the next, when one o
 }
 
 // What can stand between two letters, and each thing that the author may have typed there.
-table Joint   | printed: Str | typed: Str {
-  nothing     | ""           | ""
-  space       | " "          | " "
-  new_line    | ";"          | " "
-  hyphen      | "-"          | "-"
-  own_hyphen  | "- "         | "- "
-  broken      | "-;"         | ",-,- "
-  dash        | "--"         | "--"
-  own_dash    | "-- "        | "-- "
-  broken_dash | "--;"        | "-,--,-- "
+table Joint      | printed: Str | typed: Str {
+  nothing        | ""           | ""
+  space          | " "          | " "
+  new_line       | ";"          | " "
+  hyphen         | "-"          | "-"
+  own_hyphen     | "- "         | "- "
+  broken         | "-;"         | ",-,- "
+  dash           | "--"         | "--"
+  own_dash       | "-- "        | "-- "
+  broken_dash    | "--;"        | "-,--,-- "
+  soft_hyphen    | "\u{ad};"    | ""
+  em_dash        | "—"          | "—"
+  em_dash_space  | "— "         | "— "
+  broken_em_dash | "—;"         | "—,— "
+  en_dash        | "–"          | "–"
+  broken_en_dash | "–;"         | "–,– "
+  slash          | "\\"         | "/"
+  slash_space    | "\\ "        | "/ "
+  broken_slash   | "\\;"        | "/,/ "
 }
 
 fn may_be_alike(one: Joint, other: Joint) -> Bool {
