@@ -19,7 +19,7 @@ pub data Comparison { edits: List<Edit> = [], kept: List<KeptWord> = [] }
 // its line's, if that's a footnote.
 data Part { placed: PlacedWord, ends_line: Bool, footnotes_before: Int? }
 
-// Parts that are compared as one. Each but the last ends in a hyphen.
+// Parts that are compared as one. Each but the last may run on.
 data Token { parts: List<Part> }
 
 // Neighboring parts that have no match in the other edition.
@@ -44,7 +44,7 @@ fn Comparison.changed_word_count(self) -> Int {
 }
 
 // At the end of a line, the "32-" of "32- and 64-bit" looks like half of a broken word. So a part
-// that ends in a hyphen is first taken along with the next, wherever it stands. That gives the same
+// that may run on is first taken along with the next, wherever it stands. That gives the same
 // tokens however the lines are broken.
 fn compare_in_order(pairing: Pairing, passage: Passage) -> Comparison {
   before = tokens_of(parts_in(pairing.before, passage.before), _ => false)
@@ -54,12 +54,12 @@ fn compare_in_order(pairing: Pairing, passage: Passage) -> Comparison {
   comparison
 }
 
-// Compares again, a word at a time, what only differs when it's taken together. A hyphen ends its
-// word if either edition has it before a space.
+// Compares again, a word at a time, what only differs when it's taken together. A hyphen, a dash or
+// a slash ends its word if either edition has it before a space.
 fn Comparison.look_closer(edit self, unmatched: Unmatched) {
   endings = Set.of(
     (unmatched.before + unmatched.after)
-      .filter(part => ends_in_hyphen(part.placed.word) and not part.ends_line)
+      .filter(part => may_run_on(part.placed.word) and not part.ends_line)
       .map(part => part.placed.word)
   )
   if endings.is_empty() { return @add_edit(unmatched) }
@@ -133,12 +133,12 @@ fn parts_in(lines: [BookLine], indexes: [Int]) -> List<Part> {
   parts
 }
 
-// A part that ends in a hyphen is joined to the next, unless it `is_whole`.
+// A part that may run on is joined to the next, unless it `is_whole`.
 fn tokens_of(take parts: List<Part>, is_whole: fn(Word) -> Bool) -> List<Token> {
   var tokens = List<Token>()
   for part in take parts {
     runs_on = tokens.last()?.parts.last() is some(last)
-      and ends_in_hyphen(last.placed.word)
+      and may_run_on(last.placed.word)
       and not (is_whole(last.placed.word) or last.is_cut_off_from(part))
     if not runs_on { tokens.push(Token { parts: [] }) }
     tokens[tokens.size - 1].parts.push(part)
@@ -147,10 +147,13 @@ fn tokens_of(take parts: List<Part>, is_whole: fn(Word) -> Bool) -> List<Token> 
   tokens
 }
 
-// A hyphen that stands alone is a dash or a minus sign.
-fn ends_in_hyphen(word: Word) -> Bool { word.letters is [_, .., last] and is_hyphen(last) }
+// A line can be broken inside a word after a hyphen, a dash or a slash. One that stands alone is a
+// word, such as a minus sign.
+fn may_run_on(word: Word) -> Bool {
+  word.letters is [_, .., last] and (is_hyphen(last) or last.char is '–' | '—' | '/')
+}
 
-fn is_hyphen(letter: Letter) -> Bool { letter.char is '-' | '\u{2010}' }
+fn is_hyphen(letter: Letter) -> Bool { letter.char is '-' | '\u{2010}' | '\u{ad}' }
 
 // Stays the same wherever the word is broken.
 fn Token.key(self) -> List<Letter> {
@@ -177,9 +180,9 @@ fn Token.is_spelled_as(self, other: Token) -> Bool {
   while i < ours.size or j < theirs.size {
     if ours.get(i) is some(one) and theirs.get(j) is some(twin) and one.may_be(twin) {
       (i, j) = (i + 1, j + 1)
-    } else if ours.get(i)?.gap == :line_break {
+    } else if ours.get(i)?.may_be_inserted() == true {
       i += 1
-    } else if theirs.get(j)?.gap == :line_break {
+    } else if theirs.get(j)?.may_be_inserted() == true {
       j += 1
     } else {
       return false
@@ -197,6 +200,9 @@ data TokenLetter { letter: Letter, gap: Gap = :nothing }
 fn TokenLetter.may_be(self, other: TokenLetter) -> Bool {
   @letter == other.letter and (@gap == other.gap or @gap is :line_break or other.gap is :line_break)
 }
+
+// A typesetter adds a hyphen where it breaks a word, but never a dash or a slash.
+fn TokenLetter.may_be_inserted(self) -> Bool { @gap is :line_break and is_hyphen(@letter) }
 
 fn Token.letters(self) -> List<TokenLetter> {
   var letters = List<TokenLetter>()
