@@ -225,3 +225,8 @@ test "a line that now ends at a dash has only reflowed" {
   expect explained("the pump—a big one", "the pump—;a big one")
     == ["Page 1: text only moved", "lines 1-2 reflowed"]
 }
+
+test "words that leave a line with a large symbol have only reflowed" {
+  expect explained("take $ sum over;all rows", "take $;sum over all rows")
+    == ["Page 1: text only moved", "lines 1-2 reflowed"]
+}

@@ -25,7 +25,7 @@ pub fn font(number: u64, name: Str, size: u32) -> List<u8> {
 }
 
 pub fn usual_fonts() -> List<u8> {
-  font(0, "Roman", 10) + font(1, "Italic", 10) + font(2, "Roman", 6)
+  font(0, "Roman", 10) + font(1, "Italic", 10) + font(2, "Roman", 6) + font(4, "Symbol", 14)
 }
 
 pub const save: List<u8> = [4]
@@ -46,7 +46,7 @@ fn command(byte: u8, operand: u64) -> List<u8> {
 // Sets each text as a line of Roman 10, with 12 between baselines and 4 between words. An empty
 // text leaves a gap. Until the word ends, `/` switches to Italic, `^` to a superscript and `_` to a
 // subscript, and `*` raises it by 3. `~` is one more unit of space, and `<` is one less. `´` goes
-// over the next letter, and `\` prints a slash.
+// over the next letter, and `\` prints a slash. `$` is a large symbol, set below the baseline.
 pub fn page_of(lines: [Str]) -> List<u8> {
   var out = List<u8>()
   for line in lines {
@@ -66,6 +66,7 @@ fn word_of(word: Str) -> List<u8> {
       '~' => out += right(1)
       '<' => out += right(-1)
       '\\' => out += set('/')
+      '$' => out += select(4) + down(2) + set(letter) + down(-2)
       '´' => out += put(letter)
       '*' => (out, drop) = (out + down(-3), drop - 3)
       '^' | '_' => {
