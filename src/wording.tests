@@ -157,3 +157,9 @@ test "a word has changed if its accent goes with another letter, and not if it o
     expect found.is_empty()
   }
 }
+
+test "no word changes with the symbols and scripts that share its line" {
+  words: List<Text> = ["a", "$", "x^22", "sum", "$y_i", "(1)"]
+  forms = [each(1..6), each(1..6)].map(cut => "{words[..cut].join(" ")};;{words[cut..].join(" ")}")
+  expect edits("top;{forms[0]};end", "top;{forms[1]};end") == ""
+}
