@@ -18,7 +18,7 @@
 - Pages are compared by their position in the book. Past the end of an edition the paper is blank, so adding a blank page changes no page. A sheet that only the new edition has is made even if it's blank.
 - A sheet holds from 1 to 65,535 pages, which is what the file of replacements can record.
 - If nothing has to be remade, `--out` still writes a file, with no sheets, so that an older one isn't sent by mistake.
-- A line is the marks on one baseline, with any that are nearer to it than three quarters of the smaller type's size. Columns side by side are read as one line. Running heads and page numbers count as lines.
+- A line is the marks on one baseline, with any that are nearer to it than three quarters of the smaller type's size. Its baseline is that of its largest letters or digits, since a symbol may stand off it. Columns side by side are read as one line. Running heads and page numbers count as lines.
 - A gap of a sixth of the font's size or more ends a word. Punctuation is part of its word.
 - A word has changed if its letters, their fonts or their height above the baseline have, or which of them are printed over each other, as an accent and its letter are. Other spacing, or a hyphen at the end of a line, only makes its line "reflowed".
 - A hyphen at the end of a line may be the typesetter's, be inside a word or end one, and is read whichever way matches the other edition. So "re-" above "sign" matches "resign", "re-sign" and "re- sign". If no way does, both parts are quoted, unless the first stands before a space in the other edition. A dash or a slash at the end of a line may be inside a word or end one, but is never the typesetter's.

@@ -1,9 +1,11 @@
 // Finds the lines and words among a page's marks. The books record neither, so they're told by
 // their spacing. They only explain a change, and never decide which pages have changed.
+import unicode
 import ./fonts { Face }
 import ./page { Glyph, Mark, Page }
 
-// `size` is that of the largest font. `glyphs` go from left to right, and there's at least one.
+// `size` is that of the largest font on the baseline. `glyphs` go from left to right, and there's
+// at least one.
 pub data Line { baseline: Int, size: Int, glyphs: List<Glyph> }
 
 // `rise` is how far the letter is above its line's baseline. It `is_stacked` if it shares its place
@@ -26,14 +28,14 @@ pub fn find(page: Page) -> List<Line> {
   rows = glyphs.chunks_by(glyph => glyph.mark.y).map(row_of)
   var lines = List<Line>(), start = 0
   while start < rows.size {
-    // The row with the largest type, and then the most letters, gives a line its baseline.
+    // A line's rows are measured from the one with the largest type, and then the most letters.
     var main = rows[start], end = start + 1
     while rows.get(end) is some(row) and is_on_same_line(main, row) {
       if (row.size, row.glyphs.size) > (main.size, main.glyphs.size) { main = row }
       end += 1
     }
 
-    lines.push(line_of(rows[start..end], main))
+    lines.push(line_of(rows[start..end]))
     start = end
   }
 
@@ -51,11 +53,18 @@ fn is_on_same_line(above: Row, below: Row) -> Bool {
   4 * (below.y - above.y) < 3 * min(above.size, below.size)
 }
 
-fn line_of(rows: [Row], main: Row) -> Line {
+// A large symbol, such as a sum sign, often stands off the baseline. So text comes before size.
+fn line_of(rows: [Row]) -> Line {
+  main =
+    rows.max_by(row => (row.has_text(), row.size, row.glyphs.size)) else panic("a line has a row")
   var glyphs = List<Glyph>()
   for row in rows { glyphs.extend(row.glyphs) }
   glyphs.sort_by(glyph => glyph.mark.x)
   Line { baseline: main.y, size: main.size, glyphs }
+}
+
+fn Row.has_text(self) -> Bool {
+  @glyphs.any(glyph => unicode.is_letter(glyph.mark.letter) or glyph.mark.letter.is_digit())
 }
 
 pub fn Line.left(self) -> Int { @glyphs[0].mark.x }
