@@ -230,3 +230,10 @@ test "words that leave a line with a large symbol have only reflowed" {
   expect explained("take $ sum over;all rows", "take $;sum over all rows")
     == ["Page 1: text only moved", "lines 1-2 reflowed"]
 }
+
+test "footnotes of one line haven't changed when each goes on to the next page" {
+  (one, two) = ("_1 _See _the _manual", "_2 _Ask _a _plumber")
+  report = explained("a;b;c;;{one}|d;e;f;;{two}|g;h", ";a;b|c;d;e;;{one}|f;g;h;;{two}")
+  expect report.filter(line => line.starts_with("Page "))
+    == ["Page 1: text only moved", "Page 2: text only moved", "Page 3: text only moved"]
+}
