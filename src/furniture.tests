@@ -48,3 +48,21 @@ test "only heads and page numbers are in the margins, however far apart the line
 test "a page that's all in small type has no footnotes" {
   expect roles_on_first_page("_p;_q;_r|a;b;c;d") == [:body, :body, :body]
 }
+
+test "small type at the foot is a footnote, unless it's the same on each page but for its number" {
+  note_counts = [each(0..3), each(0..3), each(0..3)]
+  footer = each("", "_", "_Pumps _")
+  pages = List.filled_by(3, page => {
+    notes = List.filled_by(2, row => {
+      if row < 2 - note_counts[page] { "" } else { "_{"x".repeat(2 * page + row + 1)}" }
+    })
+
+    "a;b;c;d;;{notes.join(";")};;{if footer.is_empty() { "" } else { "{footer}{page}" }}"
+  })
+
+  found = roles(resolved(pages.join("|")).map(page => lines.find(page)))
+  for page, count in note_counts {
+    expect found[page].count(role => role is :footnote) == count
+    expect found[page].has(:margin) == not footer.is_empty()
+  }
+}
