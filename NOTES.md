@@ -23,7 +23,7 @@
 - A word has changed if its letters, their fonts or their height above the baseline have, or which of them are printed over each other, as an accent and its letter are. Other spacing, or a hyphen at the end of a line, only makes its line "reflowed".
 - A hyphen at the end of a line may be the typesetter's, be inside a word or end one, and is read whichever way matches the other edition. So "re-" above "sign" matches "resign", "re-sign" and "re- sign". If no way does, both parts are quoted, unless the first stands before a space in the other edition. A dash or a slash at the end of a line may be inside a word or end one, but is never the typesetter's.
 - A running head or a page number is a line on a baseline where most pages that reach it begin or end, with a line that's set apart from the rest. That means by more than one and a half times its size. It also has to be more than a quarter further off than the book's lines usually are, or to come again on another page, apart from its digits. So a chapter's title that stands lower than other pages' first lines is text, unless most pages have such a title. It's compared with the one on the same page, so a head that now names another chapter is changed words. One that only one edition has on a page is kept apart from the text around it. It's added or removed words, unless the other edition has it to spare on another page. One that's in each book only once is "out of order" if it passes text to get there, and none of its old page's lines goes along. So a line of text that comes to stand where the heads or numbers do is reported as removed and added.
-- Text may flow past heads, page numbers and footnotes, which are the smaller type that ends a page. They may fill most of it, if some of the book's usual type is above them. A footnote's line is "out of order" if it passes more than the lines of its own page to reach another. Whole lines that pass any other line, such as a caption, are "out of order". Single words that do are reported as removed and added, and so is a lone line of fewer than four words.
+- Text may flow past heads, page numbers and footnotes, which are the smaller type that ends a page. They may fill most of it, if some of the book's usual type is above them. A last line in small type is only a footer if it comes again on another page, apart from its digits. A footnote's line is "out of order" if it passes more than the lines of its own page to reach another. Whole lines that pass any other line, such as a caption, are "out of order". Single words that do are reported as removed and added, and so is a lone line of fewer than four words.
 - Two lines that look alike aren't taken for the same text if the words around them say otherwise, and fewer words then differ. The choice is made once for all such lines in the book.
 - Footnotes that have changed are compared apart from the text around them, if fewer words then differ. One that changes, and also moves to another page past an unchanged line, is reported as removed and added. So is a footnote's word that passes an unchanged line of a footnote.
 - A word that changes and lands on another page is reported on both pages.

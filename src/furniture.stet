@@ -7,21 +7,22 @@ pub type Role = body | margin | footnote
 
 // Returns the role of each line of each page.
 pub fn roles(pages: [List<Line>]) -> List<List<Role>> {
-  margins = margin_baselines(pages)
-  text_size = median(pages.flat_map(page => page.map(line => line.size)))
-  pages.map(page => roles_on(page, margins, text_size))
+  habits = habits_of(pages)
+  margins = margin_baselines(pages, habits)
+  pages.map(page => roles_on(page, margins, habits.text_size))
 }
 
 // Returns the baselines on which most pages that reach them begin or end, with a line that's set
 // apart from the rest. One page can't tell that from a chapter's title or a short paragraph.
-fn margin_baselines(pages: [List<Line>]) -> Set<Int> {
-  habits = habits_of(pages)
+fn margin_baselines(pages: [List<Line>], habits: Habits) -> Set<Int> {
   var votes = Map<Int, Int>(), tops = List<Int>(), bottoms = List<Int>()
   for page in pages {
     if page.size < 2 { continue }
     (first, last) = (page[0], page[page.size - 1])
-    votes.get_or_insert(first.baseline, 0) += habits.vote(first, page[1])
-    votes.get_or_insert(last.baseline, 0) += habits.vote(last, page[page.size - 2])
+    votes.get_or_insert(first.baseline, 0) += vote(habits.is_set_apart(first, page[1]))
+    votes.get_or_insert(last.baseline, 0) += vote(
+      habits.is_set_apart(last, page[page.size - 2]) and not habits.is_footnote(last)
+    )
     tops.push(first.baseline)
     bottoms.push(last.baseline)
   }
@@ -38,9 +39,16 @@ fn margin_baselines(pages: [List<Line>]) -> Set<Int> {
   margins
 }
 
-// `leading` is the usual distance between a book's lines, if it shows. `ends` counts the lines that
-// come first or last on a page, by `end_key`.
-data Habits { leading: Int?, ends: Map<(Int, List<Char>), Int> }
+fn vote(is_margin: Bool) -> Int {
+  if is_margin { 1 } else { -1 }
+}
+
+// What's usual in a book, where it has enough lines to show it.
+data Habits {
+  text_size: Int?,
+  leading: Int?,                      // the distance between baselines
+  ends: Map<(Int, List<Char>), Int>,  // counts each page's first and last line, by `end_key`
+}
 
 fn habits_of(pages: [List<Line>]) -> Habits {
   var gaps = List<Int>(), ends = Map<(Int, List<Char>), Int>()
@@ -55,7 +63,8 @@ fn habits_of(pages: [List<Line>]) -> Habits {
     }
   }
 
-  Habits { leading: median(gaps), ends }
+  text_size = median(pages.flat_map(page => page.map(line => line.size)))
+  Habits { text_size, leading: median(gaps), ends }
 }
 
 fn median(numbers: [Int]) -> Int? { numbers.sorted().get(numbers.size / 2) }
@@ -66,13 +75,19 @@ fn end_key(line: Line) -> (Int, List<Char>) {
   (line.baseline, letters.filter(letter => not letter.is_digit()))
 }
 
-// Returns 1 if a page's first or last line is set apart from its neighbor, and otherwise -1. The
-// lines of a paragraph are seldom more than one and a half times their size apart. In a book where
-// they are, a line has to be further off still, or to come again on another page.
-fn Habits.vote(self, end: Line, neighbor: Line) -> Int {
+fn Habits.recurs(self, end: Line) -> Bool { @ends[end_key(end)] > 1 }
+
+// The lines of a paragraph are seldom more than one and a half times their size apart. In a book
+// where they are, a page's first or last line has to be further off still, or to recur.
+fn Habits.is_set_apart(self, end: Line, neighbor: Line) -> Bool {
   gap = (end.baseline - neighbor.baseline).abs()
-  is_usual = @leading is some(leading) and 4 * gap <= 5 * leading and @ends[end_key(end)] == 1
-  if 2 * gap > 3 * max(end.size, neighbor.size) and not is_usual { 1 } else { -1 }
+  is_usual_gap = @leading is some(leading) and 4 * gap <= 5 * leading
+  2 * gap > 3 * max(end.size, neighbor.size) and (not is_usual_gap or @recurs(end))
+}
+
+// A footnote of one line is set apart just as a page number is.
+fn Habits.is_footnote(self, last: Line) -> Bool {
+  @text_size is some(size) and last.size < size and not @recurs(last)
 }
 
 // Footnotes are the small type that ends the page. They may fill most of it, if the rest is in the
