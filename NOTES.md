@@ -3,7 +3,10 @@
 ## Open questions
 - **Which pages share a sheet?** The spec doesn't say. Each sheet is taken to hold a run of consecutive pages, as in a book that's sewn in sections. A stapled booklet, whose outer sheet holds the first and last pages, isn't catered for.
 - **What if the book gets shorter by a whole sheet?** Such a sheet has changed pages, but the new edition has nothing to print on it. It's listed as one to drop, and isn't in the file of replacements.
-- **When are two fonts the same?** The books hold no letter shapes, so a font is known by its name and size. A font that was redrawn and kept its name goes unnoticed, unless its widths move something.
+- **When are two fonts the same?** The books hold no letter shapes, so a font is known by its name and size. A font that was redrawn and kept its name goes unnoticed, unless its widths move something. The alternative is to warn when the two tables give a letter different widths.
+- **Should a doubtful line break be listed?** If "resign" is corrected to "re-sign", or "1020" to "10-20", and the line now ends at that hyphen, the page has "only moved". So has one where a space is added or cut after a dash or a slash that ends a line. That's a hole in rule 4, though the sheet is remade. Listing such breaks would close it, but would list every word that's newly hyphenated.
+- **Are listings set in small type?** One that ends a page is taken for a footnote. So it has "only moved" if it's put at the foot of the next page, or of a far one when every line between has reflowed. That's a hole in rule 4 too. Closing it would take an option that says a book has no footnotes.
+- **Which other layouts matter?** Text that only reflows can be reported as changed or out of order if it's in columns, has heads or footers of two lines, is broken inside a ligature such as "ffi", or is in a script with no spaces. The sheets are still right. Each would need a rule of its own.
 
 ## What must always hold
 1. If I swap in the replacement sheets, my book looks exactly like the new edition. No changed page is missed, even if one letter moved by one unit.
@@ -22,8 +25,13 @@
 - A gap of a sixth of the font's size or more ends a word. Punctuation is part of its word.
 - A word has changed if its letters, their fonts or their height above the baseline have, or which of them are printed over each other, as an accent and its letter are. Other spacing, or a hyphen at the end of a line, only makes its line "reflowed".
 - A hyphen at the end of a line may be the typesetter's, be inside a word or end one, and is read whichever way matches the other edition. So "re-" above "sign" matches "resign", "re-sign" and "re- sign". If no way does, both parts are quoted, unless the first stands before a space in the other edition. A dash or a slash at the end of a line may be inside a word or end one, but is never the typesetter's.
-- A running head or a page number is a line on a baseline where most pages that reach it begin or end, with a line that's set apart from the rest. That means by more than one and a half times its size. It also has to be more than a quarter further off than the book's lines usually are, or to come again on another page, apart from its digits. So a chapter's title that stands lower than other pages' first lines is text, unless most pages have such a title. It's compared with the one on the same page, so a head that now names another chapter is changed words. One that only one edition has on a page is kept apart from the text around it. It's added or removed words, unless the other edition has it to spare on another page. One that's in each book only once is "out of order" if it passes text to get there, and none of its old page's lines goes along. So a line of text that comes to stand where the heads or numbers do is reported as removed and added.
-- Text may flow past heads, page numbers and footnotes, which are the smaller type that ends a page. They may fill most of it, if some of the book's usual type is above them. A last line in small type is only a footer if it comes again on another page, apart from its digits. A footnote's line is "out of order" if it passes more than the lines of its own page to reach another. Whole lines that pass any other line, such as a caption, are "out of order". Single words that do are reported as removed and added, and so is a lone line of fewer than four words.
+- A running head or a page number is a line on a baseline where most pages that reach it begin or end, with a line that's set apart. So a chapter's title that stands lower than other pages' first lines is text, unless most pages have one.
+- A line is set apart if it's more than one and a half times its size from the next. It also has to be over a quarter further off than the book's lines usually are, or else to recur: to be the same on another page, apart from its digits.
+- A head or a number is compared with the one on the same page, so a head that now names another chapter is changed words. A line of text that comes to stand where they do is reported as removed and added.
+- A head or a number that only one edition has on a page is added or removed words, unless the other edition has it to spare on another page. If it's in each book only once, and passes text to get there with none of its page's lines, it's "out of order".
+- Footnotes are the smaller type that ends a page, apart from a footer that recurs. They may fill most of the page, if some of the book's usual type is above them.
+- Text may flow past heads, page numbers and footnotes. Whole lines that pass any other line, such as a caption, are "out of order". Single words that do are reported as removed and added, and so is a lone line of fewer than four words.
+- A footnote's line that changes pages is "out of order" if it passes lines on any page but the one that it goes down to, or comes up from.
 - Two lines that look alike aren't taken for the same text if the words around them say otherwise, and fewer words then differ. The choice is made once for all such lines in the book.
 - Footnotes that have changed are compared apart from the text around them, if fewer words then differ. One that changes, and also moves to another page past an unchanged line, is reported as removed and added. So is a footnote's word that passes an unchanged line of a footnote.
 - A word that changes and lands on another page is reported on both pages.

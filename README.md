@@ -59,8 +59,8 @@ The proofs start after the command line has been read, and stop at the call that
 ## What's only tested
 
 - That those `spec` functions say what FORMAT.md means. The reader is tried on worked examples, a simple model and a separate typesetter (test/typesetter.py).
-- That a changed word is never passed off as movement. Drawn corrections are made to text with hyphenation, footnotes and italics, and every letter and the order of the words have to be accounted for.
-- That text which only reflows has no changed words, even past renumbered footnotes, at a word's own hyphen or onto a page that only one edition has.
+- That a changed word is never passed off as movement. Drawn corrections are made to text with hyphenation, footnotes and italics, and every letter and the order of the words have to be accounted for. Moved accents, swapped chapter titles and moved listings are tried too. NOTES.md's open questions give two kinds of change that are still missed.
+- That text which only reflows has no changed words, even if it repeats itself or is widely spaced, or flows past long or renumbered footnotes, breaks at a word's own hyphen or dash, or goes onto a page that only one edition has.
 - Finding lines, words, heads and footnotes, and the wording of the report. These go by spacing, so an odd layout can make them wrong (see NOTES.md), but they have no say in which sheets are remade.
 - Reading the command line, printing the lists of pages and sheets, `show`, and the exit codes.
 - That a link to an edition counts as that edition, and that a crash or a power cut never leaves half a file.
