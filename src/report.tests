@@ -237,3 +237,17 @@ test "footnotes of one line haven't changed when each goes on to the next page" 
   expect report.filter(line => line.starts_with("Page "))
     == ["Page 1: text only moved", "Page 2: text only moved", "Page 3: text only moved"]
 }
+
+test "a hyphen beside a digit or a sign is the author's, even at the end of a line" {
+  expect explained("use 1020;bolts", "use 10-;20 bolts")
+    == ["Page 1: words changed", `lines 1-2: "1020" became "10- 20"`]
+  expect explained("fit the M-;8 bolts", "fit the M8;bolts")
+    == ["Page 1: words changed", `line 1: "M- 8" became "M8"`, "line 2 reflowed"]
+  expect explained("set x=y;now", "set x=-;y now")
+    == ["Page 1: words changed", `lines 1-2: "x=y" became "x=- y"`]
+}
+
+test "a line that now ends inside a range, or between two letters, has only reflowed" {
+  expect explained("use 10-20;and resign;now", "use 10-;20 and re-;sign now")
+    == ["Page 1: text only moved", "lines 1-3 reflowed"]
+}
