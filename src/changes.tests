@@ -64,7 +64,7 @@ fn lines_of(words: [Text], layout: Layout) -> List<Text> {
       line += "{word} "
     } else if layout.hyphenates and room >= 3 {
       (start, rest) = (letters[..room - 1], letters[room - 1..])
-      lines.push("{line}{font}{start.trim_suffix("-")}-")
+      lines.push("{line}{font}{start.trim_suffix("-")}{hyphen_between(start, rest)}")
       line = "{font}{rest.trim_prefix("-")} "
     } else {
       lines.push(replace(edit line, "{word} "))
@@ -72,6 +72,16 @@ fn lines_of(words: [Text], layout: Layout) -> List<Text> {
   }
 
   lines + [line]
+}
+
+// A word is broken at its own hyphen, or by one between two letters, or else by a soft hyphen.
+fn hyphen_between(start: Str, rest: Str) -> Text {
+  (left, right) = (start[start.size - 1], rest[0])
+  if left == '-' or right == '-' or (left.is_letter() and right.is_letter()) {
+    "-"
+  } else {
+    "\u{ad}"
+  }
 }
 
 // Sets words on pages that have a running head and a page number. Each page has room for two of
@@ -147,7 +157,7 @@ test "one correction is all that's reported, however the text then reflows" (
 }
 
 fn body_letters(words: [Text]) -> Text {
-  words.filter(word => not is_furniture(word)).join("").replace("-", "")
+  words.filter(word => not is_furniture(word)).join("").replace("-", "").replace("\u{ad}", "")
 }
 
 fn page_count(text: Str) -> Int { text.count("|") + 1 }
@@ -317,7 +327,8 @@ fn keystrokes(parts: [Text]) -> List<Text> {
     (font, letters) = font_and_letters(part)
     typed = if letters == "x-" {
       copy letters
-    } else if letters != "32-" and letters.strip_suffix("-") is some(start) {
+    } else if letters != "32-"
+        and (letters.strip_suffix("-") else letters.strip_suffix("\u{ad}")) is some(start) {
       copy start
     } else {
       "{letters} "

@@ -7,7 +7,7 @@ import ./page { Page }
 
 // Every font here has these letters, and each is half as wide as the font's size.
 fn alphabet() -> List<Char> {
-  List.filled_by(94, i => Char(u8(0x21 + i))) + "é´–—\u{ad}".char_list()
+  List.filled_by(94, i => Char(u8(0x21 + i))) + "éж´ˇ²٣€ह–—\u{ad}\u{301}\u{93f}\u{2010}".char_list()
 }
 
 pub fn font(number: u64, name: Str, size: u32) -> List<u8> {

@@ -54,8 +54,8 @@ test "a word that ends in its own hyphen hasn't changed when a line comes to end
     "both 32-;and 64-bit",
     "both 32-|and 64-;bit",
     "both 32- a-;nd 64-bit",
-    "both 3-;2- and 64-bit",
-    "both 3-;2-;and 64-bit",
+    "both 3\u{ad};2- and 64-bit",
+    "both 3\u{ad};2-;and 64-bit",
   ]
 
   expect edits(forms[each(0..6)], forms[each(0..6)]) == ""
@@ -72,17 +72,19 @@ test "a word that ends in its own hyphen is told apart from the next, when one o
   expect edits("8- 16- and 64", "8-;16-;or 64") == "and>or"
 }
 
-// What can stand between two letters, and each thing that the author may have typed there.
+// What can stand inside a word or between two, and each thing that the author may have typed there.
 table Joint      | printed: Str | typed: Str {
   nothing        | ""           | ""
   space          | " "          | " "
   new_line       | ";"          | " "
   hyphen         | "-"          | "-"
   own_hyphen     | "- "         | "- "
-  broken         | "-;"         | ",-,- "
+  broken         | "-;"         | "-,- "
+  u2010          | "\u{2010}"   | "\u{2010}"
+  broken_u2010   | "\u{2010};"  | "\u{2010},\u{2010} "
   dash           | "--"         | "--"
   own_dash       | "-- "        | "-- "
-  broken_dash    | "--;"        | "-,--,-- "
+  broken_dash    | "--;"        | "--,-- "
   soft_hyphen    | "\u{ad};"    | ""
   em_dash        | "—"          | "—"
   em_dash_space  | "— "         | "— "
@@ -94,30 +96,76 @@ table Joint      | printed: Str | typed: Str {
   broken_slash   | "\\;"        | "/,/ "
 }
 
-fn may_be_alike(one: Joint, other: Joint) -> Bool {
-  one.typed.split(',').any(typed => other.typed.split(',').has(typed))
+// What can stand on either side of a joint. Five `<` go back over a letter.
+table Side        | printed: Str    | is_letter: Bool {
+  letter          | "a"             | true
+  capital         | "M"             | true
+  cyrillic        | "ж"             | true
+  precomposed     | "é"             | true
+  accent_first    | "<´~e"          | true
+  accent_last     | "~´<e"          | true
+  caron           | "c<<<<<ˇ"       | true
+  combining       | "e<<<<<\u{301}" | true
+  typewritten     | "e<<<<<'"       | true
+  stroked         | "o<<<<<\\"      | true
+  vowel_first     | "\u{93f}ह"      | true
+  vowel_last      | "ह\u{93f}"      | true
+  digit           | "8"             | false
+  arabic_digit    | "٣"             | false
+  squared         | "²"             | false
+  equals          | "="             | false
+  euro            | "€"             | false
+  bracket         | ")"             | false
+  apostrophe      | "'"             | false
+  lone_accent     | "´~~~~~"        | false
+  lone_caron      | "ˇ"             | false
+  accented_digit  | "´8"            | false
+  accented_sign   | "=<<<<<ˇ"       | false
+  digit_on_letter | "i<<<<<2"       | false
+  sign_on_letter  | "i<<<<<+"       | false
 }
 
-type Joints = List<(Joint, Joint)> where it.size <= 4
+// A joint as each edition has it, and what's around it in both.
+data Seam { left: Side, was: Joint, now: Joint, right: Side }
 
-fn expect_edits_only_if_retyped(joints: [(Joint, Joint)]) {
+fn Seam.readings(self, joint: Joint) -> List<Text> {
+  var typed = joint.typed.split(',').map(text => copy text)
+  if joint is :broken | :broken_u2010 and @left.is_letter and @right.is_letter { typed.push("") }
+  typed
+}
+
+fn Seam.may_be_alike(self) -> Bool { @readings(@was).any(typed => @readings(@now).has(typed)) }
+
+type Seams = List<Seam> where it.size <= 4
+
+fn expect_edits_only_if_retyped(seams: [Seam]) {
   // The new edition is kerned, so that no line is paired whole.
   var old_text = "ab", new_text = "a~b"
-  for at, (was, now) in joints {
-    old_text += "{was.printed}{at}x"
-    new_text += "{now.printed}{at}~x"
+  for at, seam in seams {
+    old_text += "{seam.left.printed}{seam.was.printed}{seam.right.printed}x{at}x"
+    new_text += "{seam.left.printed}{seam.now.printed}{seam.right.printed}x{at}~x"
   }
 
-  expect edits(old_text, new_text).is_empty() == joints.all(((was, now)) => may_be_alike(was, now))
+  expect edits(old_text, new_text).is_empty() == seams.all(seam => seam.may_be_alike())
 }
 
-test "each way to join two letters is told from every other, unless it may have been typed alike" {
-  expect_edits_only_if_retyped([(each(Joint.all), each(Joint.all))])
+test "each joint is told from every other, unless it may have been typed alike" {
+  right = each(Side.letter, Side.digit)
+  expect_edits_only_if_retyped([
+    Seam { left: :letter, was: each(Joint.all), now: each(Joint.all), right },
+  ])
 }
 
-test "words have changed exactly when they can't have been typed alike" (joints: Joints) {
-  expect_edits_only_if_retyped(joints)
-  expect_edits_only_if_retyped(joints.filter(((was, now)) => may_be_alike(was, now)))
+test "only a soft hyphen, or one between two letters, can come or go unreported" {
+  (left, right) = (each(Side.all), each(Side.all))
+  broken = each(Joint.broken, Joint.broken_u2010, Joint.soft_hyphen)
+  expect_edits_only_if_retyped([Seam { left, was: :nothing, now: broken, right }])
+  expect_edits_only_if_retyped([Seam { left, was: broken, now: :nothing, right }])
+}
+
+test "words have changed exactly when they can't have been typed alike" (seams: Seams) {
+  expect_edits_only_if_retyped(seams)
+  expect_edits_only_if_retyped(seams.filter(seam => seam.may_be_alike()))
 }
 
 test "words flow past a footnote that has changed too" {
