@@ -4,7 +4,6 @@
 - **Which pages share a sheet?** The spec doesn't say. Each sheet is taken to hold a run of consecutive pages, as in a book that's sewn in sections. A stapled booklet, whose outer sheet holds the first and last pages, isn't catered for.
 - **What if the book gets shorter by a whole sheet?** Such a sheet has changed pages, but the new edition has nothing to print on it. It's listed as one to drop, and isn't in the file of replacements.
 - **When are two fonts the same?** The books hold no letter shapes, so a font is known by its name and size. A font that was redrawn and kept its name goes unnoticed, unless its widths move something. The alternative is to warn when the two tables give a letter different widths.
-- **Should a doubtful line break be listed?** If "resign" is corrected to "re-sign", or "1020" to "10-20", and the line now ends at that hyphen, the page has "only moved". So has one where a space is added or cut after a dash or a slash that ends a line. That's a hole in rule 4, though the sheet is remade. Listing such breaks would close it, but would list every word that's newly hyphenated.
 - **Are listings set in small type?** One that ends a page is taken for a footnote. So it has "only moved" if it's put at the foot of the next page, or of a far one when every line between has reflowed. That's a hole in rule 4 too. Closing it would take an option that says a book has no footnotes.
 - **Which other layouts matter?** Text that only reflows can be reported as changed or out of order if it's in columns, has heads or footers of two lines, is broken inside a ligature such as "ffi", or is in a script with no spaces. The sheets are still right. Each would need a rule of its own.
 
@@ -15,6 +14,7 @@
 4. A word that I changed is never passed off as text that only moved, and every changed page comes with a reason.
 5. A damaged book is refused, and is never compared as if it were sound.
 6. My two editions are never overwritten, and I never get half a file of replacements.
+7. A hyphen that I put in or took out beside a digit or a sign is never passed off as text that only moved.
 
 ## Other rules
 - A letter that's struck twice in the same place is one mark.
@@ -24,7 +24,9 @@
 - A line is the marks on one baseline, with any that are nearer to it than three quarters of the smaller type's size. Its baseline is that of its largest letters or digits, since a symbol may stand off it. Columns side by side are read as one line. Running heads and page numbers count as lines.
 - A gap of a sixth of the font's size or more ends a word. Punctuation is part of its word.
 - A word has changed if its letters, their fonts or their height above the baseline have, or which of them are printed over each other, as an accent and its letter are. Other spacing, or a hyphen at the end of a line, only makes its line "reflowed".
-- A hyphen at the end of a line may be the typesetter's, be inside a word or end one, and is read whichever way matches the other edition. So "re-" above "sign" matches "resign", "re-sign" and "re- sign". If no way does, both parts are quoted, unless the first stands before a space in the other edition. A dash or a slash at the end of a line may be inside a word or end one, but is never the typesetter's.
+- A hyphen, a dash or a slash at the end of a line may be inside a word or end one, and is read whichever way matches the other edition. So "10-" above "20" matches "10-20" and "10- 20". If no way does, both parts are quoted, unless the first stands before a space in the other edition.
+- A hyphen there may also be the typesetter's, if it's between two letters or is a soft hyphen (U+00AD). So "re-" above "sign" matches "resign" too, but "10-" above "20" doesn't match "1020".
+- For that rule, a letter is one of any script in Unicode, with any accents. An accent may be built in, be a combining mark, or be printed over the letter, as may any of `~ ' " / _ °`. A letter with a digit or another sign over it is a sign, and so is an accent by itself.
 - A running head or a page number is a line on a baseline where most pages that reach it begin or end, with a line that's set apart. So a chapter's title that stands lower than other pages' first lines is text, unless most pages have one.
 - A line is set apart if it's more than one and a half times its size from the next. It also has to be over a quarter further off than the book's lines usually are, or else to recur: to be the same on another page, apart from its digits.
 - A head or a number is compared with the one on the same page, so a head that now names another chapter is changed words. A line of text that comes to stand where they do is reported as removed and added.

@@ -34,6 +34,13 @@ The exit code is 0 whether or not the editions differ. It's 1 for a damaged book
 
 Two editions of 1,400 pages take about two seconds, and about 1 GB of memory.
 
+## Limits
+
+These only affect how a page's change is explained. Its sheet is remade either way.
+
+- A hyphen that ends a line between two letters may be the typesetter's, and the pages can't settle it. So if "resign" is corrected to "re-sign", and the line now ends at that hyphen, the text has "only moved". Such breaks aren't listed. Beside a digit or a sign, only a soft hyphen can be the typesetter's.
+- A space that's added or cut after a hyphen, a dash or a slash can't be seen if a line ends there.
+
 ## What's proved
 
 Reading a book:
@@ -59,7 +66,8 @@ The proofs start after the command line has been read, and stop at the call that
 ## What's only tested
 
 - That those `spec` functions say what FORMAT.md means. The reader is tried on worked examples, a simple model and a separate typesetter (test/typesetter.py).
-- That a changed word is never passed off as movement. Drawn corrections are made to text with hyphenation, footnotes and italics, and every letter and the order of the words have to be accounted for. Moved accents, swapped chapter titles and moved listings are tried too. NOTES.md's open questions give two kinds of change that are still missed.
+- That a changed word is never passed off as movement. Drawn corrections are made to text with hyphenation, footnotes and italics, and every letter and the order of the words have to be accounted for. Moved accents, swapped chapter titles and moved listings are tried too. The limits above give the changes that can't be told from movement.
+- That a hyphen put in or taken out beside a digit or a sign is a changed word. Letters, accents, digits and signs are tried on both sides of a break.
 - That text which only reflows has no changed words, even if it repeats itself or is widely spaced, or flows past long or renumbered footnotes, breaks at a word's own hyphen or dash, or goes onto a page that only one edition has.
 - Finding lines, words, heads and footnotes, and the wording of the report. These go by spacing, so an odd layout can make them wrong (see NOTES.md), but they have no say in which sheets are remade.
 - Reading the command line, printing the lists of pages and sheets, `show`, and the exit codes.

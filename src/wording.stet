@@ -1,5 +1,6 @@
 // Compares a passage word by word, whatever its line breaks, hyphenation and spacing.
 import diff
+import unicode
 import ./flow { Passage }
 import ./lines { Letter, Word }
 import ./pairing { BookLine, Pairing }
@@ -153,7 +154,11 @@ fn may_run_on(word: Word) -> Bool {
   word.letters is [_, .., last] and (is_hyphen(last) or last.char is '–' | '—' | '/')
 }
 
-fn is_hyphen(letter: Letter) -> Bool { letter.char is '-' | '\u{2010}' | '\u{ad}' }
+const soft_hyphen = '\u{ad}'
+
+fn is_hyphen(letter: Letter) -> Bool {
+  letter.char is '-' | '\u{2010}' or letter.char == soft_hyphen
+}
 
 // Stays the same wherever the word is broken.
 fn Token.key(self) -> List<Letter> {
@@ -180,9 +185,9 @@ fn Token.is_spelled_as(self, other: Token) -> Bool {
   while i < ours.size or j < theirs.size {
     if ours.get(i) is some(one) and theirs.get(j) is some(twin) and one.may_be(twin) {
       (i, j) = (i + 1, j + 1)
-    } else if ours.get(i)?.may_be_inserted() == true {
+    } else if ours.get(i)?.may_be_inserted == true {
       i += 1
-    } else if theirs.get(j)?.may_be_inserted() == true {
+    } else if theirs.get(j)?.may_be_inserted == true {
       j += 1
     } else {
       return false
@@ -195,23 +200,63 @@ fn Token.is_spelled_as(self, other: Token) -> Bool {
 // What comes between a letter and the next in its token.
 type Gap = nothing | space | line_break
 
-data TokenLetter { letter: Letter, gap: Gap = :nothing }
+data TokenLetter { letter: Letter, gap: Gap = :nothing, may_be_inserted: Bool = false }
 
 fn TokenLetter.may_be(self, other: TokenLetter) -> Bool {
   @letter == other.letter and (@gap == other.gap or @gap is :line_break or other.gap is :line_break)
 }
 
-// A typesetter adds a hyphen where it breaks a word, but never a dash or a slash.
-fn TokenLetter.may_be_inserted(self) -> Bool { @gap is :line_break and is_hyphen(@letter) }
-
 fn Token.letters(self) -> List<TokenLetter> {
   var letters = List<TokenLetter>()
   for at, part in @parts {
     for letter in part.placed.word.letters { letters.push(TokenLetter { letter }) }
-    if at < @parts.size - 1 {
-      letters[letters.size - 1].gap = if part.ends_line { :line_break } else { :space }
-    }
+    next = @parts.get(at + 1) else continue
+    edit last = letters[letters.size - 1]
+    last.gap = if part.ends_line { :line_break } else { :space }
+    last.may_be_inserted = part.ends_line and may_be_hyphenated(part.placed.word, next.placed.word)
   }
 
   letters
+}
+
+// A typesetter may break a word with a soft hyphen anywhere, and with another hyphen only between
+// two letters of an alphabet. It never adds a dash or a slash.
+fn may_be_hyphenated(above: Word, below: Word) -> Bool {
+  end = above.letters.size - 1
+  last = above.letters[end]
+  last.char == soft_hyphen
+    or (is_hyphen(last)
+      and is_alphabetic(stacks(above.letters[..end]).last())
+      and is_alphabetic(stacks(below.letters).first()))
+}
+
+// Gathers the characters that are printed over each other. A combining mark that has a place of its
+// own, as Hindi's vowel signs do, is left out, since it's part of its neighbor.
+fn stacks(letters: [Letter]) -> List<List<Char>> {
+  var found = List<List<Char>>()
+  for letter in letters {
+    if found.is_empty() or not letter.is_stacked { found.push([]) }
+    found[found.size - 1].push(letter.char)
+  }
+
+  found.filter(stack => not stack.all(is_combining))
+}
+
+// Apart from any accents, the stack has letters and nothing else.
+fn is_alphabetic(stack: [Char]?) -> Bool {
+  bare = (stack else return false).filter(char => not is_accent(char))
+  not bare.is_empty() and bare.all(unicode.is_letter)
+}
+
+// Unicode counts the accents from ˆ to ˏ as letters. A font with no accents makes do with
+// punctuation, as in a slash through an o. A period or a comma may only be kerned under its letter,
+// as in "N.Y.-based", so neither counts.
+fn is_accent(char: Char) -> Bool {
+  is_combining(char)
+    or unicode.category(char) is :modifier_symbol
+    or char is 'ˆ'..='ˏ' | '~' | '\'' | '"' | '/' | '_' | '°'
+}
+
+fn is_combining(char: Char) -> Bool {
+  unicode.category(char) is :nonspacing_mark | :spacing_mark | :enclosing_mark
 }

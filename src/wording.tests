@@ -122,6 +122,7 @@ table Side        | printed: Str    | is_letter: Bool {
   accented_digit  | "´8"            | false
   accented_sign   | "=<<<<<ˇ"       | false
   digit_on_letter | "i<<<<<2"       | false
+  kerned_stop     | "Y<<<."         | false
   sign_on_letter  | "i<<<<<+"       | false
 }
 
