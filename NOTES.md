@@ -1,23 +1,22 @@
 # Notes
 
 ## Open questions
-- **Which pages share a sheet?** The spec doesn't say. Each sheet is taken to hold a run of consecutive pages, as in a book that's sewn in sections. A stapled booklet, whose outer sheet holds the first and last pages, isn't catered for.
-- **What if the book gets shorter by a whole sheet?** Such a sheet has changed pages, but the new edition has nothing to print on it. It's listed as one to drop, and isn't in the file of replacements.
-- **When are two fonts the same?** The books hold no letter shapes, so a font is known by its name and size. A font that was redrawn and kept its name goes unnoticed, unless its widths move something. The alternative is to warn when the two tables give a letter different widths.
-- **Are listings set in small type?** One that ends a page is taken for a footnote. So it has "only moved" if it's put at the foot of the next page, or of a far one when every line between has reflowed. That's a hole in rule 4 too. Closing it would take an option that says a book has no footnotes.
-- **Which other layouts matter?** Text that only reflows can be reported as changed or out of order if it's in columns, has heads or footers of two lines, is broken inside a ligature such as "ffi", or is in a script with no spaces. The sheets are still right. Each would need a rule of its own.
+None.
 
 ## What must always hold
 1. If I swap in the replacement sheets, my book looks exactly like the new edition. No changed page is missed, even if one letter moved by one unit.
 2. I never pay to remake a sheet whose pages look the same, however their commands or font numbers differ.
 3. Every replacement sheet is whole: it has all of its pages, in order, just as the new edition sets them.
-4. A word that I changed is never passed off as text that only moved, and every changed page comes with a reason.
+4. A word that I changed is never passed off as text that only moved, apart from the limits in README.md, and every changed page comes with a reason.
 5. A damaged book is refused, and is never compared as if it were sound.
 6. My two editions are never overwritten, and I never get half a file of replacements.
 7. A hyphen that I put in or took out beside a digit or a sign is never passed off as text that only moved.
+8. A warning never changes which sheets are remade, and a book compared with itself gets none.
 
 ## Other rules
 - A letter that's struck twice in the same place is one mark.
+- A font is known by its name and size, whatever its widths. It gets a warning if a letter that both editions list for it has a width in one that it never has in the other, even if no page uses it. A table may list a name and size more than once.
+- The warnings are the report's last lines, one for each font, in order of name (by code point) and then of size. They don't change the exit code.
 - Pages are compared by their position in the book. Past the end of an edition the paper is blank, so adding a blank page changes no page. A sheet that only the new edition has is made even if it's blank.
 - A sheet holds from 1 to 65,535 pages, which is what the file of replacements can record.
 - If nothing has to be remade, `--out` still writes a file, with no sheets, so that an older one isn't sent by mistake.

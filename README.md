@@ -26,7 +26,7 @@ Build it with `stet build`, which writes tmp/main. Then compare the two sample e
       sheet 1, pages 1-2
       sheet 3, pages 5-6
 
-A sheet holds 16 pages unless you say otherwise, and without `--out` nothing is written. Distances are in the typesetter's units. An "old line" is counted on the old edition's page, and any other on the new one's. To see the numbered lines of a book, or what's in a file of replacements:
+A sheet holds 16 pages unless you say otherwise, and without `--out` nothing is written. A run that fails leaves an earlier file of replacements alone. Distances are in the typesetter's units. An "old line" is counted on the old edition's page, and any other on the new one's. To see the numbered lines of a book, or what's in a file of replacements:
 
     tmp/main show tmp/sheets.redo
 
@@ -36,10 +36,14 @@ Two editions of 1,400 pages take about two seconds, and about 1 GB of memory.
 
 ## Limits
 
-These only affect how a page's change is explained. Its sheet is remade either way.
+A sheet holds consecutive pages, as in a book that's sewn in sections, so a stapled booklet isn't catered for. A sheet that lies past the end of the new edition is listed as one to drop, and isn't in the file of replacements.
+
+The limits below only affect how a page's change is explained. Its sheet is remade either way.
 
 - A hyphen that ends a line between two letters may be the typesetter's, and the pages can't settle it. So if "resign" is corrected to "re-sign", and the line now ends at that hyphen, the text has "only moved". Such breaks aren't listed. Beside a digit or a sign, only a soft hyphen can be the typesetter's.
 - A space that's added or cut after a hyphen, a dash or a slash can't be seen if a line ends there.
+- Small type that ends a page is taken for a footnote. So a listing in small type has "only moved" if it's put at the foot of the next page, or of a far one when every line between has reflowed.
+- Text that only reflows may be reported as changed or out of order if it's in columns, has heads or footers of two lines, is broken inside a ligature such as "ffi", or is in a script without spaces.
 
 ## What's proved
 
@@ -69,7 +73,7 @@ The proofs start after the command line has been read, and stop at the call that
 - That a changed word is never passed off as movement. Drawn corrections are made to text with hyphenation, footnotes and italics, and every letter and the order of the words have to be accounted for. Moved accents, swapped chapter titles and moved listings are tried too. The limits above give the changes that can't be told from movement.
 - That a hyphen put in or taken out beside a digit or a sign is a changed word. Letters, accents, digits and signs are tried on both sides of a break.
 - That text which only reflows has no changed words, even if it repeats itself or is widely spaced, or flows past long or renumbered footnotes, breaks at a word's own hyphen or dash, or goes onto a page that only one edition has.
-- Finding lines, words, heads and footnotes, and the wording of the report. These go by spacing, so an odd layout can make them wrong (see NOTES.md), but they have no say in which sheets are remade.
+- Finding lines, words, heads and footnotes, and the wording of the report. These go by spacing, so an odd layout can make them wrong (see the limits above), but they have no say in which sheets are remade.
 - Reading the command line, printing the lists of pages and sheets, `show`, and the exit codes.
 - That a link to an edition counts as that edition, and that a crash or a power cut never leaves half a file.
 
