@@ -30,6 +30,12 @@ A sheet holds 16 pages unless you say otherwise, and without `--out` nothing is 
 
     tmp/main show tmp/sheets.redo
 
+The books hold no letter shapes, so a font is known by its name and size. If both editions have a font, and give one of its letters different widths, the report ends with a line for that font:
+
+    Warning: Roman 1000 has other widths in the new edition, so it may have been redrawn.
+
+That changes no sheet, so look at the font before you bind old sheets with new ones. A font that was redrawn with the same widths can't be noticed.
+
 The exit code is 0 whether or not the editions differ. It's 1 for a damaged book, 2 for a wrong command line or a file that can't be read, and 3 if the output couldn't be written.
 
 Two editions of 1,400 pages take about two seconds, and about 1 GB of memory.

@@ -6,6 +6,7 @@ import ./changes
 import ./edition
 import ./format
 import ./listing
+import ./redrawn
 import ./replacements
 import ./report
 import ./sheets { PagesPerSheet }
@@ -82,7 +83,8 @@ fn compare(old_path: Path, new_path: Path, out: Path?, pages_per_sheet: PagesPer
   }
 
   details = report.details(plan, changes.find(before.pages, after.pages, plan.changed_pages))
-  print(details + report.summary(plan, before.pages.size, after.pages.size))
+  summary = report.summary(plan, before.pages.size, after.pages.size)
+  print(details + summary + report.warnings(redrawn.find(before.fonts, after.fonts)))
 }
 
 fn refuse_to_overwrite(input: Path, out: Path) {

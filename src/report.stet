@@ -1,6 +1,7 @@
 // Words the result of a comparison. Readers count pages, sheets and lines from 1.
 import printf
 import ./changes { Changes, Move, Phrase, WordChange }
+import ./fonts { Face }
 import ./pairing { Place }
 import ./sheets { Plan }
 
@@ -186,6 +187,17 @@ pub fn summary(plan: Plan, old_page_count: Size, new_page_count: Size) -> Text {
 fn sheet_list(list: [Int], plan: Plan) -> Text {
   size = plan.pages_per_sheet
   list.map(sheet => "  sheet {sheet + 1}, {numbered("page", sheet * size, size)}\n").join("")
+}
+
+// Has a line for each font whose widths differ between the editions.
+pub fn warnings(faces: [Face]) -> Text {
+  var text = ""
+  for face in faces {
+    font = "{printf.replace_control_chars(face.name)} {face.size}"
+    text += "Warning: {font} has other widths in the new edition, so it may have been redrawn.\n"
+  }
+
+  text
 }
 
 // As in "page 3" or "lines 4-7".

@@ -5,20 +5,24 @@ import leb128
 import ./edition
 import ./page { Page }
 
-// Every font here has these letters, and each is half as wide as the font's size.
+// A usual font has these letters, and each is half as wide as the font's size.
 fn alphabet() -> List<Char> {
   List.filled_by(94, i => Char(u8(0x21 + i))) + "éж´ˇ²٣€ह–—\u{ad}\u{301}\u{93f}\u{2010}".char_list()
 }
 
 pub fn font(number: u64, name: Str, size: u32) -> List<u8> {
+  font_with(number, name, size, alphabet().map(letter => (letter, size / 2)))
+}
+
+pub fn font_with(number: u64, name: Str, size: u32, widths: [(Char, u32)]) -> List<u8> {
   var out = List<u8>()
   leb128.put(edit out, number)
   cursor.put_length_prefixed(edit out, name)
   out.put_be32(size)
-  leb128.put(edit out, u64(alphabet().size))
-  for letter in alphabet() {
+  leb128.put(edit out, u64(widths.size))
+  for (letter, width) in widths {
     out.put_be32(u32(Int(letter)))
-    out.put_be32(size / 2)
+    out.put_be32(width)
   }
 
   out
