@@ -65,6 +65,10 @@ Choosing the sheets:
 - A sheet is only remade if it has a changed page or the old edition didn't have it. It's dropped exactly when only the old edition has it.
 - The changed pages, and the sheets to remake and to drop, are in ascending order, with none twice.
 
+Finding redrawn fonts:
+
+- A font is picked for a warning exactly when a letter that both editions list for it has a width in one that it never has in the other. So a book that's compared with itself has none.
+
 Saving them:
 
 - The replacements have every page of each sheet, in order and byte for byte, with the new edition's fonts. Their file reads back as exactly what was put in it.
@@ -80,6 +84,7 @@ The proofs start after the command line has been read, and stop at the call that
 - That a hyphen put in or taken out beside a digit or a sign is a changed word. Letters, accents, digits and signs are tried on both sides of a break.
 - That text which only reflows has no changed words, even if it repeats itself or is widely spaced, or flows past long or renumbered footnotes, breaks at a word's own hyphen or dash, or goes onto a page that only one edition has.
 - Finding lines, words, heads and footnotes, and the wording of the report. These go by spacing, so an odd layout can make them wrong (see the limits above), but they have no say in which sheets are remade.
+- That each font with other widths gets one warning, in order, at the end of the report.
 - Reading the command line, printing the lists of pages and sheets, `show`, and the exit codes.
 - That a link to an edition counts as that edition, and that a crash or a power cut never leaves half a file.
 
