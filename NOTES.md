@@ -22,7 +22,7 @@ None.
 - If nothing has to be remade, `--out` still writes a file, with no sheets, so that an older one isn't sent by mistake.
 - A line is the marks on one baseline, with any that are nearer to it than three quarters of the smaller type's size. Its baseline is that of its largest letters or digits, since a symbol may stand off it. Columns side by side are read as one line. Running heads and page numbers count as lines.
 - A gap of a sixth of the font's size or more ends a word. Punctuation is part of its word.
-- A word has changed if its letters, their fonts or their height above the baseline have, or which of them are printed over each other, as an accent and its letter are. Other spacing, or a hyphen at the end of a line, only makes its line "reflowed".
+- A word has changed if its letters, their fonts or their height above the baseline have, or which of them are printed over each other, as an accent and its letter are. Other spacing, or a typesetter's hyphen at the end of a line, only makes its line "reflowed".
 - A hyphen, a dash or a slash at the end of a line may be inside a word or end one, and is read whichever way matches the other edition. So "10-" above "20" matches "10-20" and "10- 20". If no way does, both parts are quoted, unless the first stands before a space in the other edition.
 - A hyphen there may also be the typesetter's, if it's between two letters or is a soft hyphen (U+00AD). So "re-" above "sign" matches "resign" too, but "10-" above "20" doesn't match "1020".
 - For that rule, a letter is one of any script in Unicode, with any accents. An accent may be built in, be a combining mark, or be printed over the letter, as may any of `~ ' " / _ °`. A letter with a digit or another sign over it is a sign, and so is an accent by itself.

@@ -65,15 +65,15 @@ Choosing the sheets:
 - A sheet is only remade if it has a changed page or the old edition didn't have it. It's dropped exactly when only the old edition has it.
 - The changed pages, and the sheets to remake and to drop, are in ascending order, with none twice.
 
-Finding redrawn fonts:
-
-- A font is picked for a warning exactly when a letter that both editions list for it has a width in one that it never has in the other. So a book that's compared with itself has none.
-
 Saving them:
 
 - The replacements have every page of each sheet, in order and byte for byte, with the new edition's fonts. Their file reads back as exactly what was put in it.
 - A comparison with `--out` only succeeds once it has saved just those replacements, for the two files that it read.
 - Nothing else is saved, and that's only saved after the system has said that `--out` is neither edition.
+
+Finding redrawn fonts:
+
+- A font is picked for a warning exactly when a letter that both editions list for it has a width in one that it never has in the other. So a book that's compared with itself has none.
 
 The proofs start after the command line has been read, and stop at the call that saves the file. They say nothing about what's printed, or about a run that panics or runs out of memory. They rest on FORMAT.md as it's restated in the `spec` functions of src/fields.stet, format.stet, fonts.stet and page.stet, and take CRC-32, varints and white space from Stet's library.
 
