@@ -4,12 +4,29 @@ import ./flow { LinePair }
 import ./lines { Word }
 import ./page { Page }
 import ./pairing { BookLine, Pairing, Place }
+import ./ties { Ties }
 import ./wording { Comparison, Edit, PlacedWord }
 
-// Consecutive words on one page. They start at `place`, and reach over `line_count` lines.
-pub data Phrase { place: Place, line_count: Int, words: List<Word> }
+// Consecutive words on one page. They start at `place`, and reach over `line_count` lines. It
+// `is_head_or_number` if all of those lines are.
+pub data Phrase { place: Place, line_count: Int, words: List<Word>, is_head_or_number: Bool }
 
 pub type WordChange = replaced(Phrase, Phrase) | removed(Phrase) | added(Phrase)
+
+pub fn WordChange.is_head_or_number(self) -> Bool {
+  match self {
+    :replaced(was, now) => was.is_head_or_number and now.is_head_or_number
+    :removed(phrase) | :added(phrase) => phrase.is_head_or_number
+  }
+}
+
+// Returns its old page and its new one. Words that were only removed or added have one for both.
+fn WordChange.pages(self) -> (Int, Int) {
+  match self {
+    :replaced(was, now) => (was.place.page, now.place.page)
+    :removed(phrase) | :added(phrase) => (phrase.place.page, phrase.place.page)
+  }
+}
 
 // Consecutive lines that look as they did, and moved together.
 pub data Move { from: Place, to: Place, line_count: Int, right: Int, down: Int, is_in_order: Bool }
@@ -19,6 +36,7 @@ pub data Changes {
   moves: List<Move> = [],
   reflowed: List<Place> = [],             // new lines that hold old words, broken or spaced anew
   carried: Map<(Int, Int), Int> = Map(),  // how many words reflowed from one page to another
+  ties: Ties = Ties {},
 }
 
 pub fn find(before: [Page], after: [Page], changed_pages: [Int]) -> Changes {
@@ -47,13 +65,23 @@ fn explain(paired: Pairing) -> Changes {
   var changes = Changes {}, pairs = followed.pairs
   for passage in followed.passages {
     comparison = wording.compare(paired, passage)
-    for change in comparison.edits { changes.words += word_changes(paired, change) }
+    for change in comparison.edits { changes.add_edit(paired, change) }
     pairs += changes.add_reflow(paired, comparison)
   }
 
   pairs.sort_by(pair => pair.new_index)
   for pair in pairs { changes.add_move(paired, pair) }
   changes
+}
+
+fn Changes.add_edit(edit self, paired: Pairing, change: Edit) {
+  found = word_changes(paired, change)
+  for part in found {
+    (from, to) = part.pages()
+    @ties.add(from, to, part.is_head_or_number())
+  }
+
+  @words += found
 }
 
 fn word_changes(paired: Pairing, change: Edit) -> List<WordChange> {
@@ -83,14 +111,15 @@ fn word_changes(paired: Pairing, change: Edit) -> List<WordChange> {
 fn phrases(lines: [BookLine], words: [PlacedWord]) -> List<Phrase> {
   var found = List<Phrase>()
   for placed in words {
-    place = lines[placed.line].place
+    BookLine { place, is_head_or_number, .. } = lines[placed.line]
     if edit found.last() is some(phrase)
         and phrase.place.page == place.page
         and place.line <= phrase.place.line + phrase.line_count {
       phrase.line_count = place.line - phrase.place.line + 1
       phrase.words.push(placed.word)
+      if not is_head_or_number { phrase.is_head_or_number = false }
     } else {
-      found.push(Phrase { place, line_count: 1, words: [placed.word] })
+      found.push(Phrase { place, line_count: 1, words: [placed.word], is_head_or_number })
     }
   }
 
@@ -113,11 +142,15 @@ fn Changes.add_reflow(edit self, paired: Pairing, comparison: Comparison) -> Lis
       }
 
       @reflowed.push(line.place)
+      @tie_in_order(paired.before[old_index], line)
     }
 
     for word in kept {
-      from_page = paired.before[word.old_line].place.page
-      if from_page != line.place.page { @carried.increment((from_page, line.place.page)) }
+      was = paired.before[word.old_line]
+      if was.place.page != line.place.page {
+        @carried.increment((was.place.page, line.place.page))
+        @tie_in_order(was, line)
+      }
     }
   }
 
@@ -128,6 +161,12 @@ fn Changes.add_move(edit self, paired: Pairing, pair: LinePair) {
   was = paired.before[pair.old_index]
   now = paired.after[pair.new_index]
   if pair.is_in_order and was.spot() == now.spot() { return }
+  if pair.is_in_order {
+    @tie_in_order(was, now)
+  } else {
+    @ties.add_jump(was.place.page, now.place.page)
+  }
+
   move = Move {
     from: was.place,
     to: now.place,
@@ -142,6 +181,10 @@ fn Changes.add_move(edit self, paired: Pairing, pair: LinePair) {
   } else {
     @moves.push(move)
   }
+}
+
+fn Changes.tie_in_order(edit self, was: BookLine, now: BookLine) {
+  @ties.add(was.place.page, now.place.page, was.is_head_or_number and now.is_head_or_number)
 }
 
 // How the line below these would have moved, if it had moved with them.

@@ -30,8 +30,11 @@ test "a short line between two changed ones has slid, and hasn't reflowed" {
 }
 
 test "words that reflow onto another page are counted" {
-  expect changes_between("head;;a b c;;1|head;;d;;2", "head;;a;;1|head;;b c d;;2")
-    == Changes { reflowed: [at(0, 1), at(1, 1)], carried: Map.of_pairs([((0, 1), 2)]) }
+  expect changes_between("head;;a b c;;1|head;;d;;2", "head;;a;;1|head;;b c d;;2") == Changes {
+    reflowed: [at(0, 1), at(1, 1)],
+    carried: Map.of_pairs([((0, 1), 2)]),
+    ties: Ties { text_pages: Set.of([0, 1]), spans: Set.of([(0, 1)]) },
+  }
 }
 
 test "words that are added on two pages are a phrase on each" {

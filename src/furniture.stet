@@ -70,7 +70,7 @@ fn habits_of(pages: [List<Line>]) -> Habits {
 fn median(numbers: [Int]) -> Int? { numbers.sorted().get(numbers.size / 2) }
 
 // A head or a page number is the same from page to page, apart from its digits.
-fn end_key(line: Line) -> (Int, List<Char>) {
+pub fn end_key(line: Line) -> (Int, List<Char>) {
   letters = line.glyphs.map(glyph => glyph.mark.letter)
   (line.baseline, letters.filter(letter => not letter.is_digit()))
 }

@@ -25,6 +25,7 @@ pub data BookLine {
   shape_id: Int,
   partner: Int? = none,
   is_surely_margin: Bool = false,  // if so, it's never taken for text of the body that moved
+  is_head_or_number: Bool = false,  // it's surely in a margin, or is likely to be
   footnotes_before: Int = 0,  // how many lines of unchanged footnotes come before it in the book
 }
 
@@ -39,6 +40,8 @@ pub fn pair_lines(before: [Page], after: [Page], changed_pages: [Int]) -> Pairin
   var pairing = Pairing { before: old_lines, after: new_lines, changed_pages: changed }
   confirm_margins(edit pairing.before, pairing.after)
   confirm_margins(edit pairing.after, pairing.before)
+  mark_heads_and_numbers(edit pairing.before)
+  mark_heads_and_numbers(edit pairing.after)
 
   // The surest evidence goes first. Runs come before body lines that are merely in the same spot,
   // since a sliding listing often puts one closing brace just where another was.
@@ -95,6 +98,20 @@ fn confirm_margins(edit ours: List<BookLine>, theirs: [BookLine]) {
   for edit line in ours {
     line.is_surely_margin = line.role is :margin
       and (margins.has(line.line.baseline) or not inked_pages.has(line.place.page))
+  }
+}
+
+// A margin that only one edition has is still likely to be one if any line on its baseline recurs.
+fn mark_heads_and_numbers(edit lines: List<BookLine>) {
+  var seen = Set<(Int, List<Char>)>(), recurring = Set<Int>()
+  for line in lines {
+    if line.role is not :margin { continue }
+    key = furniture.end_key(line.line)
+    if seen.has(key) { recurring.add(line.line.baseline) } else { seen.add(key) }
+  }
+
+  for edit line in lines {
+    line.is_head_or_number = line.is_surely_margin or recurring.has(line.line.baseline)
   }
 }
 
