@@ -4,6 +4,7 @@ import ./flow { LinePair }
 import ./lines { Word }
 import ./page { Page }
 import ./pairing { BookLine, Pairing, Place }
+import ./run_ons
 import ./ties { Ties }
 import ./wording { Comparison, Edit, PlacedWord }
 
@@ -62,13 +63,15 @@ fn Changes.extent(self) -> (Int, Int) {
 
 fn explain(paired: Pairing) -> Changes {
   followed = flow.follow(paired)
-  var changes = Changes {}, pairs = followed.pairs
+  var changes = Changes {}, pairs = followed.pairs, edits = List<Edit>()
   for passage in followed.passages {
     comparison = wording.compare(paired, passage)
     for change in comparison.edits { changes.add_edit(paired, change) }
     pairs += changes.add_reflow(paired, comparison)
+    edits += take comparison.edits
   }
 
+  for (first, last) in run_ons.find(paired, edits) { changes.ties.add_span(first, last) }
   pairs.sort_by(pair => pair.new_index)
   for pair in pairs { changes.add_move(paired, pair) }
   changes
@@ -79,6 +82,16 @@ fn Changes.add_edit(edit self, paired: Pairing, change: Edit) {
   for part in found {
     (from, to) = part.pages()
     @ties.add(from, to, part.is_head_or_number())
+  }
+
+  // Words that were removed are tied to those that took their place on earlier or later pages.
+  text = found.filter(part => not part.is_head_or_number())
+  for at in 1..text.size {
+    match text[at - 1..=at] {
+      [:removed(one), :added(other)] | [:added(one), :removed(other)] =>
+        @ties.add_span(one.place.page, other.place.page)
+      else => {}
+    }
   }
 
   @words += found

@@ -6,7 +6,7 @@ import ./lines { Letter, Word }
 import ./pairing { BookLine, Pairing }
 
 // `line` is an index into its edition's lines.
-pub data PlacedWord { word: Word, line: Int }
+pub data PlacedWord { word: Word, line: Int, starts_line: Bool, ends_line: Bool }
 
 // Neighboring words that went, and those that came in their place. One list may be empty.
 pub data Edit { removed: List<PlacedWord> = [], added: List<PlacedWord> = [] }
@@ -18,7 +18,7 @@ pub data Comparison { edits: List<Edit> = [], kept: List<KeptWord> = [] }
 
 // A word as it's printed, which may be only a part of what was typed. `footnotes_before` is
 // its line's, if that's a footnote.
-data Part { placed: PlacedWord, ends_line: Bool, footnotes_before: Int? }
+data Part { placed: PlacedWord, footnotes_before: Int? }
 
 // Parts that are compared as one. Each but the last may run on.
 data Token { parts: List<Part> }
@@ -60,7 +60,7 @@ fn compare_in_order(pairing: Pairing, passage: Passage) -> Comparison {
 fn Comparison.look_closer(edit self, unmatched: Unmatched) {
   endings = Set.of(
     (unmatched.before + unmatched.after)
-      .filter(part => may_run_on(part.placed.word) and not part.ends_line)
+      .filter(part => may_run_on(part.placed.word) and not part.placed.ends_line)
       .map(part => part.placed.word)
   )
   if endings.is_empty() { return @add_edit(unmatched) }
@@ -123,11 +123,8 @@ fn parts_in(lines: [BookLine], indexes: [Int]) -> List<Part> {
     }
 
     for at, word in take words {
-      parts.push(Part {
-        placed: PlacedWord { word, line },
-        ends_line: at == last,
-        footnotes_before,
-      })
+      placed = PlacedWord { word, line, starts_line: at == 0, ends_line: at == last }
+      parts.push(Part { placed, footnotes_before })
     }
   }
 
@@ -212,8 +209,9 @@ fn Token.letters(self) -> List<TokenLetter> {
     for letter in part.placed.word.letters { letters.push(TokenLetter { letter }) }
     next = @parts.get(at + 1) else continue
     edit last = letters[letters.size - 1]
-    last.gap = if part.ends_line { :line_break } else { :space }
-    last.may_be_inserted = part.ends_line and may_be_hyphenated(part.placed.word, next.placed.word)
+    ends_line = part.placed.ends_line
+    last.gap = if ends_line { :line_break } else { :space }
+    last.may_be_inserted = ends_line and may_be_hyphenated(part.placed.word, next.placed.word)
   }
 
   letters
