@@ -1,0 +1,39 @@
+// Groups the changed pages into disturbances. Pages are counted from 0.
+import graph { UnionFind }
+import ./ties { Ties }
+
+// Returns the pages of each disturbance. `changed_pages` are in ascending order, and so is each
+// group.
+pub fn find(changed_pages: [Int], ties: Ties) -> List<List<Int>> {
+  var sets = joined(changed_pages, ties)
+  changed_pages.group_by(page => sets.find(page)).values()
+}
+
+// Spans may be long, and overlap by the thousand, so they're all followed in one pass.
+fn joined(changed_pages: [Int], ties: Ties) -> UnionFind {
+  span_ends = furthest_ends(ties.spans)
+  var sets = UnionFind.new(), start = 0, end = -1, first_margin_page: Int? = none
+  for page in changed_pages {
+    if page <= end {
+      _ = sets.union(start, page)
+    } else if ties.text_pages.has(page) {
+      start = page
+    } else if first_margin_page is some(first) {
+      _ = sets.union(first, page)
+    } else {
+      first_margin_page = page
+    }
+
+    if span_ends.get(page) is some(last) { end = max(end, last) }
+  }
+
+  for (from, to) in ties.jumps { _ = sets.union(from, to) }
+  sets
+}
+
+// For each page that begins a span, gives the last page of the longest.
+fn furthest_ends(spans: Set<(Int, Int)>) -> Map<Int, Int> {
+  var ends = Map<Int, Int>()
+  for (first, last) in spans { ends[first] = max(ends.get(first) else last, last) }
+  ends
+}
