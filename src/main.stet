@@ -3,6 +3,7 @@ import cli
 import io
 import system
 import ./changes
+import ./costs
 import ./edition
 import ./format
 import ./listing
@@ -15,10 +16,16 @@ import ./sheets { PagesPerSheet }
 type Command =
   // say what changed between two editions
   | compare(old_book: cli.File, new_book: cli.File, Options)
+  // say which corrections cost which sheets
+  | costs(old_book: cli.File, new_book: cli.File, CostOptions)
   | show(file: cli.File)  // print the text of a book or of replacements
 
 data Options {
   out: cli.File?,                       // write the replacement sheets to this file
+  pages_per_sheet: PagesPerSheet = 16,  // how many pages a sheet holds, on both sides together
+}
+
+data CostOptions {
   pages_per_sheet: PagesPerSheet = 16,  // how many pages a sheet holds, on both sides together
 }
 
@@ -27,6 +34,8 @@ Command is cli.Cli
 Options is cli.Cli {
   out as "-o --out FILE", pages_per_sheet as "-p --pages-per-sheet N"
 }
+
+CostOptions is cli.Cli { pages_per_sheet as "-p --pages-per-sheet N" }
 
 // The ways that a run can fail. Each holds the message for the user.
 type Failure = invalid_file(Text) | cannot_start(Text) | output_lost(Text)
@@ -87,6 +96,18 @@ fn compare(old_path: Path, new_path: Path, out: Path?, pages_per_sheet: PagesPer
   print(details + summary + report.warnings(redrawn.find(before.fonts, after.fonts)))
 }
 
+fn print_costs(old_path: Path, new_path: Path, pages_per_sheet: PagesPerSheet) {
+  before = read_with(old_path, edition.read)
+  after = read_with(new_path, edition.read)
+  plan = sheets.plan(before.pages, after.pages, pages_per_sheet)
+  changed = changes.find(before.pages, after.pages, plan.changed_pages)
+  found = costs.find(plan, changed.ties)
+
+  details = report.disturbances(found, changed)
+  summary = report.cost_summary(plan, before.pages.size, after.pages.size, found)
+  print(details + summary + report.warnings(redrawn.find(before.fonts, after.fonts)))
+}
+
 fn refuse_to_overwrite(input: Path, out: Path) {
   is_input = io.is_same_file(input, out) catch e { fail Failure.output_lost(e.unquoted()) }
   if is_input {
@@ -102,6 +123,8 @@ fn run(command: Command) {
   match command {
     :compare(old_book, new_book, options) =>
       compare(old_book.path(), new_book.path(), options.out?.path(), options.pages_per_sheet)
+    :costs(old_book, new_book, options) =>
+      print_costs(old_book.path(), new_book.path(), options.pages_per_sheet)
     :show(file) => print(read_with(file.path(), listing.of_file))
   }
 }

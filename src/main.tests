@@ -300,3 +300,249 @@ test "warnings come last, one for each font, and change no sheet" with scenarios
     expect saved_replacements().sheets == [format.Sheet { number: 2, pages: [page_of(["B"])] }]
   })
 }
+
+test "costs lists each correction under its disturbance, and says who needs each sheet"
+    with scenarios {
+  before = [
+    "check teh oil;every week",
+    "keep it dry;and clean",
+    "open the valve;start the pump",
+    "watch the gauge;note the flow",
+    "stop at noon",
+    "drain it in wintre",
+  ]
+  after = [
+    "check the oil;every week",
+    "keep it dry;and clean",
+    "wear your gloves;open the valve",
+    "start the pump;watch the gauge",
+    "note the flow;stop at noon",
+    "drain it in winter",
+  ]
+
+  with_editions(before.join("|"), after.join("|"), () => {
+    expect run_command("costs old new -p 2") == CommandResult {
+      stdout: """
+        Disturbance 1 (pages 3-5) needs 2 sheets, 1 for it alone
+          page 3, line 1: added "wear your gloves"
+
+        Disturbance 2 (page 1) needs 1 sheet, 1 for it alone
+          page 1, line 1: "teh" became "the"
+
+        Disturbance 3 (page 6) needs 1 sheet, 0 for it alone
+          page 6, line 1: "wintre" became "winter"
+
+        5 pages look different: 1, 3-6.
+        Remake 3 of 3 sheets:
+          sheet 1, pages 1-2, for disturbance 2
+          sheet 2, pages 3-4, for disturbance 1
+          sheet 3, pages 5-6, for disturbances 1, 3
+
+        """,
+    }
+  })
+}
+
+test "costs lists a word that changed pages once, and sums up the heads" with scenarios {
+  before = [
+    "Pumps 1;;choose a pump;by its lift",
+    "Pumps 2;;open the valve;start the motor",
+    "Pumps 3;;watch the gauge;note teh flow",
+    "Pumps 4;;stop at noon;drain the casing",
+  ]
+  after = [
+    "Pumps 1;;choose a pump;by its lift",
+    "Pumps 2;;wear thick gloves;tie back hair",
+    "Pumps 3;;lock every gate;warn your crew",
+    "Pumps 4;;open the valve;start the motor",
+    "Pumps 5;;watch the gauge;note the flow",
+    "Pumps 6;;stop at noon;drain the casing",
+  ]
+
+  with_editions(before.join("|"), after.join("|"), () => {
+    expect run_command("costs old new -p 2") == CommandResult {
+      stdout: """
+        Disturbance 1 (pages 2-6) needs 3 sheets, 3 for it alone
+          page 2, lines 2-3: added "wear thick gloves tie back hair"
+          page 3, lines 2-3: added "lock every gate warn your crew"
+          page 5, line 3: "teh" became "the", from page 3
+          heads or page numbers differ on pages 5-6
+
+        The book had 4 pages, and now has 6.
+        5 pages look different: 2-6.
+        Remake 3 of 3 sheets:
+          sheet 1, pages 1-2, for disturbance 1
+          sheet 2, pages 3-4, for disturbance 1
+          sheet 3, pages 5-6, for disturbance 1
+
+        """,
+    }
+  })
+}
+
+test "an addition that runs onto a blank page is one disturbance" with scenarios {
+  before = ["oil it weekly;with a clean rag", "store it dry", "", "valves can stik;in a frost"]
+  after = [
+    "oil it daily;with a clean rag",
+    "store it dry;under some cover",
+    "away from mice",
+    "valves can stick;in a frost",
+  ]
+
+  with_editions(before.join("|"), after.join("|"), () => {
+    expect run_command("costs old new -p 1") == CommandResult {
+      stdout: """
+        Disturbance 1 (pages 2-3) needs 2 sheets, 2 for it alone
+          page 2, line 2: added "under some cover"
+          page 3, line 1: added "away from mice"
+
+        Disturbance 2 (page 1) needs 1 sheet, 1 for it alone
+          page 1, line 1: "weekly" became "daily"
+
+        Disturbance 3 (page 4) needs 1 sheet, 1 for it alone
+          page 4, line 1: "stik" became "stick"
+
+        4 pages look different: 1-4.
+        Remake 4 of 4 sheets:
+          sheet 1, page 1, for disturbance 2
+          sheet 2, page 2, for disturbance 1
+          sheet 3, page 3, for disturbance 1
+          sheet 4, page 4, for disturbance 3
+
+        """,
+    }
+  })
+}
+
+test "a line that's out of order is a correction, apart from those that it passes" with scenarios {
+  before = [
+    "choose a pump;by its lift;never run it when dry",
+    "open the valve;start the motor",
+    "watch the gauge;note teh flow;write it down",
+    "keep a log;of each run",
+    "stop at noon;drain the casing",
+  ]
+  after = [
+    "choose a pump;by its lift",
+    "open the valve;start the motor",
+    "watch the gauge;note the flow;write it down",
+    "keep a log;of each run",
+    "stop at noon;drain the casing;never run it when dry",
+  ]
+
+  with_editions(before.join("|"), after.join("|"), () => {
+    expect run_command("costs old new -p 2") == CommandResult {
+      stdout: """
+        Disturbance 1 (pages 1, 5) needs 2 sheets, 2 for it alone
+          page 5, line 3 came from page 1, out of order
+
+        Disturbance 2 (page 3) needs 1 sheet, 1 for it alone
+          page 3, line 2: "teh" became "the"
+
+        3 pages look different: 1, 3, 5.
+        Remake 3 of 3 sheets:
+          sheet 1, pages 1-2, for disturbance 1
+          sheet 2, pages 3-4, for disturbance 2
+          sheet 3, pages 5-6, for disturbance 1
+
+        """,
+    }
+  })
+}
+
+test "a corrected head is one disturbance, and text that only moved is another" with scenarios {
+  before = [
+    "Pmups;;choose a pump;by its lift",
+    "Manual;;open the valve;start the motor",
+    "Pmups;;watch the gauge;note the flow",
+    "Manual;;keep a log;of each run",
+    "Pmups;;stop at noon;drain the casing",
+  ]
+  after = [
+    "Pumps;;choose a pump;by its lift",
+    "Manual;;open the valve;start the motor",
+    "Pumps;;watch the gauge;note the flow",
+    "Manual;;keep a;log of each run",
+    "Pumps;;stop at noon;drain the casing",
+  ]
+
+  with_editions(before.join("|"), after.join("|"), () => {
+    expect run_command("costs old new -p 2") == CommandResult {
+      stdout: """
+        Disturbance 1 (pages 1, 3, 5) needs 3 sheets, 2 for it alone
+          heads or page numbers differ on pages 1, 3, 5
+
+        Disturbance 2 (page 4) needs 1 sheet, 0 for it alone
+          text only moved
+
+        4 pages look different: 1, 3-5.
+        Remake 3 of 3 sheets:
+          sheet 1, pages 1-2, for disturbance 1
+          sheet 2, pages 3-4, for disturbances 1-2
+          sheet 3, pages 5-6, for disturbance 1
+
+        """,
+    }
+  })
+}
+
+test "costs doesn't count a dropped sheet, and ends with the warnings" with scenarios {
+  (typo, mended) =
+    (page_of(["check teh oil", "every week"]), page_of(["check the oil", "every week"]))
+  kept = page_of(["keep it dry", "and clean"])
+  files = [
+    ("old", book_of(usual_fonts(), [typo, kept, page_of(["old price list"])])),
+    ("new", book_of(usual_fonts() + roman(9, [('z', 6)]), [mended, kept])),
+  ]
+
+  with_files(files, () => {
+    expect run_command("costs old new -p 2") == CommandResult {
+      stdout: """
+        Disturbance 1 (page 1) needs 1 sheet, 1 for it alone
+          page 1, line 1: "teh" became "the"
+
+        Disturbance 2 (page 3) needs 0 sheets, 0 for it alone
+          page 3, old line 1: removed "old price list"
+
+        The book had 3 pages, and now has 2.
+        2 pages look different: 1, 3.
+        Remake 1 of 1 sheet:
+          sheet 1, pages 1-2, for disturbance 1
+        Drop 1 sheet, past the end of the new edition:
+          sheet 2, pages 3-4
+        Warning: Roman 10 has other widths in the new edition, so it may have been redrawn.
+
+        """,
+    }
+  })
+}
+
+test "a new sheet with no changed page is for no disturbance" with scenarios {
+  with_editions("check the oil", "check the oil" + "|".repeat(16), () => {
+    expect run_command("costs old new") == CommandResult {
+      stdout: """
+        The book had 1 page, and now has 17.
+        No page looks different.
+        Remake 1 of 2 sheets:
+          sheet 2, pages 17-32, new and blank
+
+        """,
+    }
+
+    expect run_command("costs old old") == CommandResult { stdout: nothing_to_do }
+  })
+}
+
+test "costs fails as compare does, and has no --out" with scenarios {
+  with_files([("old", book("check teh oil")), ("new", book("check the oil")), ("bad", [])], () => {
+    expect run_command(each("costs old bad", "costs bad new"))
+      == refusal(1, "bad: it isn't a typeset book")
+    expect run_command("costs old none") == refusal(2, "none: no such file or folder")
+    result = run_command("costs old new --pages-per-sheet {each(0, 65_536)}")
+    expect result.exit_code == 2 and result.stderr.contains("has to be from 1 to 65,535")
+
+    with_out = run_command("costs old new --out sheets.redo")
+    expect (with_out.exit_code, with_out.stdout) == (2, "")
+    expect read_file_bytes("sheets.redo") is none
+  })
+}

@@ -1,6 +1,7 @@
 // Words the result of a comparison. Readers count pages, sheets and lines from 1.
 import printf
 import ./changes { Changes, Move, Phrase, WordChange }
+import ./costs { Disturbance }
 import ./fonts { Face }
 import ./pairing { Place }
 import ./sheets { Plan }
@@ -37,6 +38,50 @@ pub fn details(plan: Plan, changes: Changes) -> Text {
   text
 }
 
+// Says what each disturbance costs, and lists its corrections.
+pub fn disturbances(found: [Disturbance], changes: Changes) -> Text {
+  by_page = corrections(changes).sorted_by(note => note.place).group_by(note => note.place.page)
+
+  var text = ""
+  for at, one in found {
+    var items = List<Text>()
+    for page in one.pages {
+      notes = by_page.get(page) else continue
+      for note in notes {
+        items.push("page {page + 1}, {printf.replace_control_chars(note.text)}")
+      }
+    }
+
+    margin_pages = one.pages.filter(page => changes.ties.margin_pages.has(page))
+    if not margin_pages.is_empty() {
+      items.push("heads or page numbers differ on {listed("page", margin_pages)}")
+    }
+
+    if items.is_empty() { items.push(Verdict.moved.text) }
+    needs = "{one.sheets.size.with_noun("sheet")}, {one.sheets_alone.size.with_commas()}"
+    text += "Disturbance {at + 1} ({listed("page", one.pages)}) needs {needs} for it alone\n"
+    for item in items { text += "  {item}\n" }
+    text += "\n"
+  }
+
+  text
+}
+
+// Returns one note for each correction. If it has two, that's the one for its new page.
+fn corrections(changes: Changes) -> List<Note> {
+  var notes = List<Note>()
+  for change in changes.words {
+    if not change.is_head_or_number() { notes.extend(word_notes(change).last_items(1)) }
+  }
+
+  for move in changes.moves {
+    if not move.is_in_order { notes.extend(move_notes(move).last_items(1)) }
+  }
+
+  notes
+}
+
+// A change that's told on two pages has its old page's note first, and so does a move.
 fn word_notes(change: WordChange) -> List<Note> {
   match change {
     :removed(was) => [word_note(was, "old line", "removed {quoted(was)}")]
@@ -155,6 +200,30 @@ fn reflow_notes(changes: Changes) -> List<Note> {
 
 // Lists the changed pages, and the sheets to remake and to drop.
 pub fn summary(plan: Plan, old_page_count: Size, new_page_count: Size) -> Text {
+  summary_with(plan, old_page_count, new_page_count, _ => "")
+}
+
+// The same, but each sheet to be remade says which disturbances need it.
+pub fn cost_summary(
+  plan: Plan,
+  old_page_count: Size,
+  new_page_count: Size,
+  found: [Disturbance],
+) -> Text {
+  needed_by = costs.who_needs(found.map(one => one.sheets))
+  summary_with(plan, old_page_count, new_page_count, sheet => {
+    indexes = needed_by.get(sheet) else return ", new and blank"
+    ", for {listed("disturbance", indexes)}"
+  })
+}
+
+// `remark` ends the line of a sheet that's to be remade.
+fn summary_with(
+  plan: Plan,
+  old_page_count: Size,
+  new_page_count: Size,
+  remark: fn(Int) -> Text,
+) -> Text {
   var text = ""
   if old_page_count != new_page_count {
     had = old_page_count.with_noun("page")
@@ -173,20 +242,20 @@ pub fn summary(plan: Plan, old_page_count: Size, new_page_count: Size) -> Text {
   } else {
     total = sheets.sheet_count(new_page_count, plan.pages_per_sheet)
     text += "Remake {plan.remake.size.with_commas()} of {total.with_noun("sheet")}:\n"
-    text += sheet_list(plan.remake, plan)
+    for sheet in plan.remake { text += "  {sheet_name(sheet, plan)}{remark(sheet)}\n" }
   }
 
   if not plan.drop.is_empty() {
     text += "Drop {plan.drop.size.with_noun("sheet")}, past the end of the new edition:\n"
-    text += sheet_list(plan.drop, plan)
+    for sheet in plan.drop { text += "  {sheet_name(sheet, plan)}\n" }
   }
 
   text
 }
 
-fn sheet_list(list: [Int], plan: Plan) -> Text {
+fn sheet_name(sheet: Int, plan: Plan) -> Text {
   size = plan.pages_per_sheet
-  list.map(sheet => "  sheet {sheet + 1}, {numbered("page", sheet * size, size)}\n").join("")
+  "sheet {sheet + 1}, {numbered("page", sheet * size, size)}"
 }
 
 // Has a line for each font whose widths differ between the editions.
@@ -207,6 +276,11 @@ fn numbered(noun: Str, first_index: Int, count: Int) -> Text {
 
 fn range(first_index: Int, count: Int) -> Text {
   if count == 1 { "{first_index + 1}" } else { "{first_index + 1}-{first_index + count}" }
+}
+
+// As in "page 4" or "pages 1, 3-5".
+fn listed(noun: Str, indexes: [Int]) -> Text {
+  "{noun}{if indexes.size == 1 { "" } else { "s" }} {ranges(indexes)}"
 }
 
 // As in "1-3, 7".
