@@ -84,16 +84,6 @@ fn Changes.add_edit(edit self, paired: Pairing, change: Edit) {
     @ties.add(from, to, part.is_head_or_number())
   }
 
-  // Words that were removed are tied to those that took their place on earlier or later pages.
-  text = found.filter(part => not part.is_head_or_number())
-  for at in 1..text.size {
-    match text[at - 1..=at] {
-      [:removed(one), :added(other)] | [:added(one), :removed(other)] =>
-        @ties.add_span(one.place.page, other.place.page)
-      else => {}
-    }
-  }
-
   @words += found
 }
 

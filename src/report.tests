@@ -251,3 +251,52 @@ test "a line that now ends inside a range, or between two letters, has only refl
   expect explained("use 10-20;and resign;now", "use 10-;20 and re-;sign now")
     == ["Page 1: text only moved", "lines 1-3 reflowed"]
 }
+
+fn costed(old_text: Str, new_text: Str) -> List<Text> {
+  (before, after) = (resolved(old_text), resolved(new_text))
+  plan = sheets.plan(before, after, 1)
+  found = changes.find(before, after, plan.changed_pages)
+  disturbances(costs.find(plan, found.ties), found).lines().map(line => copy line.trim())
+}
+
+test "a disturbance lists its corrections by page and line, whatever their kind" {
+  expect costed("a;b;c;d;e;teh|f;cut g;h", "d;e;a;b;c|the;f;g;h") == [
+    "Disturbance 1 (pages 1-2) needs 2 sheets, 2 for it alone",
+    "page 1, lines 1-2 slid up 36, out of order",
+    `page 2, line 1: "teh" became "the", from page 1`,
+    `page 2, old line 2: removed "cut"`,
+    "",
+  ]
+}
+
+test "a head that's out of order is a correction, and isn't summed up as well" {
+  expect costed("p q r s;;a;b|;;c;d|;;e;f", ";;a;b|;;c;d|p q r s;;e;f") == [
+    "Disturbance 1 (pages 1, 3) needs 2 sheets, 2 for it alone",
+    "page 3, line 1 came from page 1, out of order",
+    "",
+  ]
+}
+
+test "in any layout, a page whose words changed has its corrections listed, or differs in a margin" (
+  before: List<Piece>,
+  after: List<Piece>,
+) {
+  old_text = before.map(piece => piece.text).join("")
+  new_text = after.map(piece => piece.text).join("")
+  (old_pages, new_pages) = (resolved(old_text), resolved(new_text))
+  ties = changes.find(old_pages, new_pages, sheets.plan(old_pages, new_pages, 1).changed_pages).ties
+  items = costed(old_text, new_text)
+
+  var page = 0
+  for line in explained(old_text, new_text) {
+    if line.strip_prefix("Page ")?.cut(':').0.to_int() is some(number) { page = number }
+    is_listed = items.has("page {page}, {line}")
+    if line.ends_with("out of order") {
+      expect is_listed != line.starts_with("old line")
+    } else if line.contains("\"") and not line.contains(", now on page") {
+      expect is_listed or ties.margin_pages.has(page - 1)
+    } else {
+      expect not is_listed
+    }
+  }
+}

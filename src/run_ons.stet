@@ -14,8 +14,7 @@ pub fn find(paired: Pairing, edits: [Edit]) -> List<(Int, Int)> {
   for with_footnotes in [false, true] {
     before = edges_of(paired.before, edits, change => change.removed, with_footnotes)
     after = edges_of(paired.after, edits, change => change.added, with_footnotes)
-    breaks += breaks_within(before) + breaks_within(after)
-    breaks += breaks_between(before, after) + breaks_between(after, before)
+    breaks += breaks_within(before) + breaks_within(after) + gaps(paired, edits, with_footnotes)
   }
 
   breaks
@@ -38,7 +37,7 @@ fn edges_of(
 
   var found = List<Edges>()
   for index, line in lines {
-    if line.is_head_or_number or (line.role is :footnote and not with_footnotes) { continue }
+    if not is_text(line, with_footnotes) { continue }
     (page, ends_changed) = (line.place.page, changed_ends.has(index))
     if edit found.last() is some(last) and last.page == page {
       last.ends_changed = ends_changed
@@ -61,10 +60,36 @@ fn breaks_within(edition: [Edges]) -> List<(Int, Int)> {
   breaks
 }
 
-// Words may be cut on one side of a break, and others put in on the other.
-fn breaks_between(ours: [Edges], theirs: [Edges]) -> List<(Int, Int)> {
-  begun = Set.of(theirs.filter(edges => edges.begins_changed).map(edges => edges.page))
-  ours
-    .filter(edges => edges.ends_changed and begun.has(edges.page + 1))
-    .map(edges => (edges.page, edges.page + 1))
+// The words that went may all be on earlier pages than those that took their place, or on later
+// ones. Returns the pages on each side of every such gap.
+fn gaps(paired: Pairing, edits: [Edit], with_footnotes: Bool) -> List<(Int, Int)> {
+  var found = List<(Int, Int)>(), old_pages = List<Int>(), new_pages = List<Int>()
+  for at, change in edits {
+    old_pages += text_pages(paired.before, change.removed, with_footnotes)
+    new_pages += text_pages(paired.after, change.added, with_footnotes)
+    if not with_footnotes and edits.get(at + 1)?.follows_on == true { continue }
+
+    for (earlier, later) in [
+      (old_pages.last(), new_pages.first()),
+      (new_pages.last(), old_pages.first()),
+    ] {
+      if earlier is some(from) and later is some(to) and from < to { found.push((from, to)) }
+    }
+
+    old_pages.clear()
+    new_pages.clear()
+  }
+
+  found
+}
+
+fn text_pages(lines: [BookLine], words: [PlacedWord], with_footnotes: Bool) -> List<Int> {
+  words.filter_map(word => {
+    line = lines[word.line]
+    if is_text(line, with_footnotes) { some(line.place.page) } else { none }
+  })
+}
+
+fn is_text(line: BookLine, with_footnotes: Bool) -> Bool {
+  not line.is_head_or_number and (with_footnotes or line.role is not :footnote)
 }

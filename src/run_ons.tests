@@ -49,3 +49,8 @@ test "small type may run on too, but not past an unchanged word" {
 test "words that are replaced by pages further on are one correction" {
   expect spans("a b p", "a|b|y|z") == "1-2 1-3 3-4"
 }
+
+test "words that are replaced far off are one correction, even past a footnote that changed" {
+  expect spans("h;;;_a _b _c;;1|h;;;;;2|h;;p;;;3", "h;;y;_a _x _c;;1|h;;;;;2") == "1-3"
+  expect spans("h;;a b p;;;1|h;;;_a _b _c;;2", "h;;a;;;1|h;;b;_a _x _c;;2|h;;y;;;3") == "1-2 1-3"
+}

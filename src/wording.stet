@@ -8,13 +8,18 @@ import ./pairing { BookLine, Pairing }
 // `line` is an index into its edition's lines.
 pub data PlacedWord { word: Word, line: Int, starts_line: Bool, ends_line: Bool }
 
-// Neighboring words that went, and those that came in their place. One list may be empty.
-pub data Edit { removed: List<PlacedWord> = [], added: List<PlacedWord> = [] }
+// Neighboring words that went, and those that came in their place. One list may be empty. It
+// `follows_on` from the edit before it if only a footnote's words come between them.
+pub data Edit { removed: List<PlacedWord> = [], added: List<PlacedWord> = [], follows_on: Bool }
 
 // A word that didn't change, by the index of its line in each edition.
 pub data KeptWord { old_line: Int, new_line: Int }
 
-pub data Comparison { edits: List<Edit> = [], kept: List<KeptWord> = [] }
+pub data Comparison {
+  edits: List<Edit> = [],
+  kept: List<KeptWord> = [],
+  ends_in_edit: Bool = false,  // only a footnote's words have been kept since the last edit
+}
 
 // A word as it's printed, which may be only a part of what was typed. `footnotes_before` is
 // its line's, if that's a footnote.
@@ -34,7 +39,7 @@ pub fn compare(pairing: Pairing, passage: Passage) -> Comparison {
   [body, aside] = passage.split(pairing, line => line.role is not :body) else return together
 
   var apart = compare_in_order(pairing, body)
-  Comparison { edits, kept } = compare_in_order(pairing, aside)
+  Comparison { edits, kept, .. } = compare_in_order(pairing, aside)
   apart.edits += edits
   apart.kept += kept
   if apart.changed_word_count() < together.changed_word_count() { apart } else { together }
@@ -96,6 +101,7 @@ fn Comparison.add_matches(
 
 // Every part of each token is recorded, so that no line is left unexplained.
 fn Comparison.keep(edit self, was: Token, now: Token) {
+  if was.parts[0].footnotes_before is none { @ends_in_edit = false }
   for part in 0..max(was.parts.size, now.parts.size) {
     @kept.push(KeptWord { old_line: was.line_of(part), new_line: now.line_of(part) })
   }
@@ -104,10 +110,12 @@ fn Comparison.keep(edit self, was: Token, now: Token) {
 fn Comparison.add_edit(edit self, unmatched: Unmatched) {
   removed = unmatched.before.map(part => part.placed)
   added = unmatched.after.map(part => part.placed)
+  if removed.is_empty() and added.is_empty() { return }
+  follows_on = replace(edit @ends_in_edit, true)
   if unmatched.before is [was, ..] and unmatched.after is [now, ..] and was.is_cut_off_from(now) {
-    @edits += [Edit { removed }, Edit { added }]
-  } else if not (removed.is_empty() and added.is_empty()) {
-    @edits.push(Edit { removed, added })
+    @edits += [Edit { removed, follows_on }, Edit { added, follows_on: true }]
+  } else {
+    @edits.push(Edit { removed, added, follows_on })
   }
 }
 
