@@ -26,7 +26,10 @@ def chapter(number):
 
 
 def compare(name, old_pages, new_pages):
-    """Checks the changed pages and the replacements against plain sets. Returns the report."""
+    """Checks the changed pages and the replacements against plain sets.
+
+    Returns the report, and the disturbances that costs finds.
+    """
     with open("new.book", "wb") as book:
         book.write(encode(new_pages, backwards=True))
     start = time.time()
@@ -51,7 +54,34 @@ def compare(name, old_pages, new_pages):
         expected += varint(sheet + 1) + encode(pages, backwards=True)[len(header) : -4]
     with open("out.redo", "rb") as saved:
         assert saved.read() == expected + struct.pack(">I", zlib.crc32(expected))
-    return report
+    return report, check_costs(report, changed)
+
+
+def numbers(ranges):
+    """Reads a list such as "1, 3-5"."""
+    ends = [part.split("-") for part in ranges.split(", ")]
+    return [number for pair in ends for number in range(int(pair[0]), int(pair[-1]) + 1)]
+
+
+def check_costs(report, changed):
+    """Checks costs against compare's report. Returns each disturbance's pages and corrections."""
+    start = time.time()
+    command = [os.environ["PROGRAM"], "costs", "old.book", "new.book"]
+    output = subprocess.run(command, check=True, capture_output=True, text=True).stdout
+    *blocks, summary = output.split("\n\n")
+    print(f"  costs: {len(blocks)} disturbances in {time.time() - start:.1f} s")
+    assert re.sub(", for disturbance.*", "", summary) == report.split("\n\n")[-1]
+
+    groups = [numbers(re.search(r"\(pages? (.*?)\)", text)[1]) for text in blocks]
+    assert sorted(page - 1 for pages in groups for page in pages) == changed
+    remade = re.findall(r"sheet (\d+), .*, for disturbances? (.*)", summary)
+    needed_by = {int(sheet) - 1: numbers(ranges) for sheet, ranges in remade}
+    for number, (text, pages) in enumerate(zip(blocks, groups), 1):
+        held = {(page - 1) // PAGES_PER_SHEET for page in pages} & needed_by.keys()
+        assert all(number in needed_by[sheet] for sheet in held)
+        alone = [sheet for sheet in held if needed_by[sheet] == [number]]
+        assert re.match(rf"Disturbance {number} .* {len(held)} sheets?, {len(alone)} for", text)
+    return [(pages, re.findall(r"^  page .*", text, re.M)) for text, pages in zip(blocks, groups)]
 
 
 def changed_words(report):
@@ -73,7 +103,7 @@ assert len(old_pages) > 1000
 with open("old.book", "wb") as book:
     book.write(encode(old_pages))
 
-report = compare("other commands", old_pages, old_pages)
+report, _ = compare("other commands", old_pages, old_pages)
 assert report == "No page looks different.\nNo sheet has to be remade.\n"
 
 second, removed, added = copy.deepcopy(first), [], []
@@ -87,8 +117,19 @@ for _, paragraphs in rng.sample(second, 20):
         paragraphs[index] = " ".join(words)
 
 for name, measure in [("corrections", MEASURE), ("every line reflowed", MEASURE - 1500)]:
-    report = compare(name, old_pages, paginate(second, measure, DEPTH))
+    report, disturbances = compare(name, old_pages, paginate(second, measure, DEPTH))
     assert changed_words(report) == (sorted(removed), sorted(added))
     assert "order" not in report
+    listed = "\n".join(line for _, corrections in disturbances for line in corrections)
+    assert changed_words(listed) == (sorted(removed), sorted(added)) and "Chapter" not in listed
 
 compare("another book", old_pages, paginate([chapter(n) for n in range(1, 41)], MEASURE, DEPTH))
+
+# Each page has a typo, and so is a disturbance by itself.
+leaves = [(f"Leaf {number}", [f"item {number} of teh list"]) for number in range(20000)]
+old_pages = paginate(leaves, MEASURE, DEPTH)
+with open("old.book", "wb") as book:
+    book.write(encode(old_pages))
+mended = [(title, [text.replace("teh", "the")]) for title, [text] in leaves]
+_, disturbances = compare("a typo on each page", old_pages, paginate(mended, MEASURE, DEPTH))
+assert disturbances == [([n], [f'  page {n}, line 2: "teh" became "the"']) for n in range(1, 20001)]

@@ -6,6 +6,9 @@ examples=$(dirname "$0")/../examples
 "$PROGRAM" compare "$examples/first.book" "$examples/second.book" -p 2 -o sheets.redo > report
 diff "$examples/report.txt" report
 
+"$PROGRAM" costs "$examples/first.book" "$examples/second.book" -p 2 > costs
+diff "$examples/costs.txt" costs
+
 "$PROGRAM" show sheets.redo | grep -E '^(Sheet|Page)' | tr '\n' , > pages
 test "$(cat pages)" = "Sheet 1,Page 1,Page 2,Sheet 3,Page 5,Page 6 is blank,"
 
