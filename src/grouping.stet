@@ -2,11 +2,29 @@
 import graph { UnionFind }
 import ./ties { Ties }
 
+// Each of the pages is in exactly one group, and the groups hold nothing else.
+pub spec fn is_partition(groups: [List<Int>], pages: [Int]) -> Bool {
+  (every page in pages {
+    any group in groups { group.has(page) }
+  })
+    and (every group in groups {
+      not group.is_empty() and every page in group { pages.has(page) }
+    })
+    and every at, one in groups {
+      every other_at, other in groups {
+        at == other_at or every page in one { not other.has(page) }
+      }
+    }
+}
+
 // Returns the pages of each disturbance. `changed_pages` are in ascending order, and so is each
 // group.
 pub fn find(changed_pages: [Int], ties: Ties) -> List<List<Int>> {
-  var sets = joined(changed_pages, ties)
-  changed_pages.group_by(page => sets.find(page)).values()
+  claim is_partition(result, changed_pages)
+
+  page_count = (changed_pages.last() else -1) + 1
+  labels = joined(changed_pages, ties).labels(page_count)
+  changed_pages.group_by(page => labels[page]).values()
 }
 
 // Spans may be long, and overlap by the thousand, so they're all followed in one pass.
