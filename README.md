@@ -1,6 +1,6 @@
 # reprint
 
-Before a second printing, `reprint` compares two editions of a typeset book. It finds the pages that really look different, tells changed words from lines that only slid or spilled, lists the sheets that have to be remade, and writes them to a file. FORMAT.md describes the books and that file.
+Before a second printing, `reprint` compares two editions of a typeset book. It finds the pages that really look different, tells changed words from lines that only slid or spilled, lists the sheets that have to be remade, and writes them to a file. It also says which corrections cost which sheets. FORMAT.md describes the books and that file.
 
 ## Running it
 
@@ -40,6 +40,35 @@ The exit code is 0 whether or not the editions differ. It's 1 for a damaged book
 
 Two editions of 1,400 pages take about two seconds, and about 1 GB of memory.
 
+## What each correction costs
+
+`costs` leaves out the lines that only slid or spilled, and shows which corrections to take back to save sheets:
+
+    tmp/main costs examples/first.book examples/second.book --pages-per-sheet 2
+
+    Disturbance 1 (pages 1-2) needs 1 sheet, 1 for it alone
+      page 1, line 4: "teh" became "the"
+      page 1, lines 5-6: "tank." became "tank, in the driest month of ... year, when the water is lowest." (13 words)
+
+    Disturbance 2 (page 5) needs 1 sheet, 1 for it alone
+      page 5, line 4: "Never" went from Roman 1000 to Italic 1000
+
+    3 pages look different: 1-2, 5.
+    Remake 2 of 3 sheets:
+      sheet 1, pages 1-2, for disturbance 1
+      sheet 3, pages 5-6, for disturbance 2
+
+A correction is whatever `compare` reports as changed words or as out of order. Running heads and page numbers are neither corrections nor text, unless they're out of order, and one line gives the pages where they differ. A disturbance is a group of changed pages:
+
+1. If text went in order from one page to another, both are joined, and so is every changed page between.
+2. The same goes for a correction that runs over a page break, with no unchanged word inside it, footnotes aside.
+3. Lines that are out of order join only the page that they left and the one that they reached.
+4. The remaining pages on which only a head or a page number differs are joined, however far apart.
+
+Groups that share a page are one disturbance, and any other changed page is one by itself. It needs each sheet to be remade that holds one of its pages, and needs it alone if no other does. The one that needs most sheets alone comes first, then the one that needs most, and then the one with the lowest page. A new sheet with no changed page is "new and blank".
+
+`costs` takes about as long as `compare`, and has the same warnings and exit codes. It has no `--out`, and writes no file.
+
 ## Limits
 
 A sheet holds consecutive pages, as in a book that's sewn in sections, so a stapled booklet isn't catered for. A sheet that lies past the end of the new edition is listed as one to drop, and isn't in the file of replacements.
@@ -50,6 +79,12 @@ The limits below only affect how a page's change is explained. Its sheet is rema
 - A space that's added or cut after a hyphen, a dash or a slash can't be seen if a line ends there.
 - Small type that ends a page is taken for a footnote. So a listing in small type has "only moved" if it's put at the foot of the next page, or of a far one when every line between has reflowed.
 - Text that only reflows may be reported as changed or out of order if it's in columns, has heads or footers of two lines, is broken inside a ligature such as "ffi", or is in a script without spaces.
+
+`costs` has those limits too, and these:
+
+- The pages can't tell which correction inside a disturbance pushed the text along.
+- Nor can they tell that a changed index entry follows from another correction, so it's listed as a correction of its own.
+- Text that's set apart where a head or a page number could stand may be taken for one, such as a short last paragraph on a page that only one edition has. A change to it is then only given as "heads or page numbers differ", and `compare` has its words.
 
 ## What's proved
 
@@ -71,6 +106,11 @@ Saving them:
 - A comparison with `--out` only succeeds once it has saved just those replacements, for the two files that it read.
 - Nothing else is saved, and that's only saved after the system has said that `--out` is neither edition.
 
+Working out the costs:
+
+- Every changed page is in exactly one disturbance, and no other page is in any.
+- A disturbance needs exactly the sheets to be remade that hold one of its pages. It needs one alone exactly when every changed page on it is its own, so putting its pages back as they were leaves no changed page there.
+
 Finding redrawn fonts:
 
 - A font is picked for a warning exactly when a letter that both editions list for it has a width in one that it never has in the other. So a book that's compared with itself has none.
@@ -84,6 +124,8 @@ The proofs start after the command line has been read, and stop at the call that
 - That a hyphen put in or taken out beside a digit or a sign is a changed word. Letters, accents, digits and signs are tried on both sides of a break.
 - That text which only reflows has no changed words, even if it repeats itself or is widely spaced, or flows past long or renumbered footnotes, breaks at a word's own hyphen or dash, or goes onto a page that only one edition has.
 - Finding lines, words, heads and footnotes, and the wording of the report. These go by spacing, so an odd layout can make them wrong (see the limits above), but they have no say in which sheets are remade.
+- Which pages make up a disturbance. That's checked against a plain model of the four rules, and against what was really done to drawn books.
+- That `costs` lists every correction that `compare` reports, and prints the same sheets to remake. Its counts and the order of its disturbances are only tested too.
 - That each font with other widths gets one warning, in order, at the end of the report.
 - Reading the command line, printing the lists of pages and sheets, `show`, and the exit codes.
 - That a link to an edition counts as that edition, and that a crash or a power cut never leaves half a file.
