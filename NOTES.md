@@ -15,6 +15,8 @@ None.
 9. In `costs`, every changed page is in exactly one disturbance, and the sheets to remake are exactly those that `compare` gives.
 10. A sheet that one disturbance needs alone holds no changed page of another, so putting that one's pages back as they were leaves no changed page on it.
 11. No correction that `compare` reports is missing from the list that `costs` gives.
+12. However a run ends, what the `--out` file held before it is still there in full, under that name or with ".old" added.
+13. Keeping the earlier file changes neither the report nor the replacements of a run that succeeds.
 
 ## Other rules
 - A letter that's struck twice in the same place is one mark.
@@ -23,6 +25,11 @@ None.
 - Pages are compared by their position in the book. Past the end of an edition the paper is blank, so adding a blank page changes no page. A sheet that only the new edition has is made even if it's blank.
 - A sheet holds from 1 to 65,535 pages, which is what the file of replacements can record.
 - If nothing has to be remade, `--out` still writes a file, with no sheets, so that an older one isn't sent by mistake.
+- The ".old" file is a copy, which is made before `--out` is written. So a run that then fails to write `--out` leaves the earlier version under both names. A new ".old" file is no more open to other users than the file that it copies.
+- If there's something to keep and the ".old" name leads to an edition, the earlier file can't be kept, and the run exits with 3. So it does if a folder, a pipe, a device or a read-only file has that name, or if `--out` is a link to the ".old" file.
+- If `--out` is a link, the copy goes beside the link. A link that has the ".old" name is itself replaced, and what it led to is left alone.
+- Standard output and standard error count as devices, even if they're sent to a file. So does another descriptor, such as /dev/fd/3, while its file is empty. If it isn't, that file can't be kept.
+- Runs whose `--out` is in the same folder take turns at saving, unless that folder can't be locked.
 - A line is the marks on one baseline, with any that are nearer to it than three quarters of the smaller type's size. Its baseline is that of its largest letters or digits, since a symbol may stand off it. Columns side by side are read as one line. Running heads and page numbers count as lines.
 - A gap of a sixth of the font's size or more ends a word. Punctuation is part of its word.
 - A word has changed if its letters, their fonts or their height above the baseline have, or which of them are printed over each other, as an accent and its letter are. Other spacing, or a typesetter's hyphen at the end of a line, only makes its line "reflowed".
