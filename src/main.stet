@@ -40,9 +40,11 @@ CostOptions is cli.Cli { pages_per_sheet as "-p --pages-per-sheet N" }
 // The ways that a run can fail. Each holds the message for the user.
 type Failure = invalid_file(Text) | cannot_start(Text) | output_lost(Text)
 
-// The program changes no file, other than by the save that `compare` makes.
-claim never uses files except [files.read, io.save]
+// The program changes no file, other than by the save and the copy that `compare` makes.
+claim never uses files except [files.read, io.save, io.copy_file, io.lock]
 claim never uses io.save except [compare]
+claim never uses io.copy_file except [compare]
+claim never uses io.lock except [compare]
 
 fn read_with<T: Owned>(path: Path, interpret: fn([u8]) -> T fails edition.Invalid) -> T {
   file = io.read(path) catch e { fail Failure.cannot_start(e.unquoted()) }
@@ -55,10 +57,10 @@ fn print(text: Str) {
   }
 }
 
-fn compare(old_path: Path, new_path: Path, out: Path?, pages_per_sheet: PagesPerSheet) {
+fn compare(old_path: Path, new_path: Path, out: cli.File?, pages_per_sheet: PagesPerSheet) {
   // Only --out is written, and only once it's known to be neither edition.
   claim before io.save(saved, _, _) {
-    out == saved
+    out?.path() == saved
       and io.is_same_file(old_path, saved) returned false
       and io.is_same_file(new_path, saved) returned false
   }
@@ -85,10 +87,17 @@ fn compare(old_path: Path, new_path: Path, out: Path?, pages_per_sheet: PagesPer
 
   // The file is saved even if it has no sheets, so that one from an earlier run can't be mistaken
   // for this run's.
-  if out is some(path) {
+  if out is some(named) {
+    path = named.path()
     refuse_to_overwrite(old_path, path)
     refuse_to_overwrite(new_path, path)
-    save(path, format.encode_replacements(replacements.gather(after.book, plan)))
+    file = format.encode_replacements(replacements.gather(after.book, plan))
+
+    // Without the lock, another run's file could be saved after the copy, and then be lost.
+    is_kept = not is_special(path)
+    _lock = if is_kept { lock_folder_of(named) } else { none }
+    if is_kept and holds_other_bytes(path, file) { keep(path, old_path, new_path) }
+    save(path, file)
   }
 
   details = report.details(plan, changes.find(before.pages, after.pages, plan.changed_pages))
@@ -115,6 +124,46 @@ fn refuse_to_overwrite(input: Path, out: Path) {
   }
 }
 
+// Whether `out` is a device, a pipe or anything else that has no contents to keep.
+fn is_special(out: Path) -> Bool {
+  found = io.stat(out) catch e { fail Failure.output_lost(e.unquoted()) }
+  found is some(stat) and stat.kind is not :file
+}
+
+// A folder that's missing is for the save to report, and one that can't be locked may still be
+// written to.
+fn lock_folder_of(out: cli.File) -> io.Lock? {
+  io.lock("{out.setting().parent_folder()}/") catch e {
+    if e.reason is :missing | :not_folder | :denied | :unsupported { return none }
+    fail Failure.output_lost(e.unquoted())
+  }
+}
+
+// The sizes are compared first, since the file that's there may be too large to read whole.
+fn holds_other_bytes(out: Path, file: [u8]) -> Bool {
+  (io.stat(out) is some(stat) and (stat.size != file.size or io.read(out) != file)) catch e {
+    fail not_kept(e.unquoted())
+  }
+}
+
+fn kept_path(out: Path) -> Path { "{out}.old" }
+
+// It's copied and not renamed, so that `out` is never missing, and keeps its permissions.
+fn keep(out: Path, old_path: Path, new_path: Path) {
+  kept = kept_path(out)
+  {
+    if io.is_same_file(old_path, kept) or io.is_same_file(new_path, kept) {
+      fail not_kept("{kept.display()}: it's an edition")
+    }
+
+    io.copy_file(out, kept)
+  } catch io.Error(e) {
+    fail not_kept(e.unquoted())
+  }
+}
+
+fn not_kept(reason: Str) -> Failure { :output_lost("{reason}, so the earlier file can't be kept") }
+
 fn save(path: Path, file: [u8]) {
   io.save(path, file) catch e { fail Failure.output_lost(e.unquoted()) }
 }
@@ -122,7 +171,7 @@ fn save(path: Path, file: [u8]) {
 fn run(command: Command) {
   match command {
     :compare(old_book, new_book, options) =>
-      compare(old_book.path(), new_book.path(), options.out?.path(), options.pages_per_sheet)
+      compare(old_book.path(), new_book.path(), options.out, options.pages_per_sheet)
     :costs(old_book, new_book, options) =>
       print_costs(old_book.path(), new_book.path(), options.pages_per_sheet)
     :show(file) => print(read_with(file.path(), listing.of_file))
