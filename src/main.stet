@@ -1,5 +1,6 @@
 // The command. Only this module reads or writes anything.
 import cli
+import file_details
 import io
 import system
 import ./changes
@@ -40,10 +41,11 @@ CostOptions is cli.Cli { pages_per_sheet as "-p --pages-per-sheet N" }
 // The ways that a run can fail. Each holds the message for the user.
 type Failure = invalid_file(Text) | cannot_start(Text) | output_lost(Text)
 
-// The program changes no file, other than by the save and the copy that `compare` makes.
-claim never uses files except [files.read, io.save, io.copy_file, io.lock]
+// The program changes no file, other than as the claims of `compare` allow.
+claim never uses files except [files.read, io.save, io.copy_file, io.remove, io.lock]
 claim never uses io.save except [compare]
 claim never uses io.copy_file except [compare]
+claim never uses io.remove except [compare]
 claim never uses io.lock except [compare]
 
 fn read_with<T: Owned>(path: Path, interpret: fn([u8]) -> T fails edition.Invalid) -> T {
@@ -127,7 +129,17 @@ fn refuse_to_overwrite(input: Path, out: Path) {
 // Whether `out` is a device, a pipe or anything else that has no contents to keep.
 fn is_special(out: Path) -> Bool {
   found = io.stat(out) catch e { fail Failure.output_lost(e.unquoted()) }
-  found is some(stat) and stat.kind is not :file
+  found is some(stat) and (stat.kind is not :file or is_stream(out.display(), stat.size))
+}
+
+// The name of an open descriptor looks like a file if that's where the shell has sent it. A save
+// adds to a standard stream, but writes over what any other descriptor holds.
+fn is_stream(path: Str, size: Int) -> Bool {
+  path.starts_with("/") and match path.split('/').filter(name => name != "" and name != ".") {
+    ["dev", "stdout" | "stderr"] | ["dev", "fd", "1" | "2"] => true
+    ["dev", "fd", _] => size == 0
+    else => false
+  }
 }
 
 // A folder that's missing is for the save to report, and one that can't be locked may still be
@@ -156,10 +168,21 @@ fn keep(out: Path, old_path: Path, new_path: Path) {
       fail not_kept("{kept.display()}: it's an edition")
     }
 
+    // The save would follow such a link, and overwrite the copy.
+    if is_link(out) and io.is_same_file(out, kept) {
+      fail not_kept("{kept.display()}: --out is a link to it")
+    }
+
+    // The copy would follow this one, perhaps to `out` itself or to /dev/null.
+    if is_link(kept) { io.remove(kept) }
     io.copy_file(out, kept)
   } catch io.Error(e) {
     fail not_kept(e.unquoted())
   }
+}
+
+fn is_link(path: Path) -> Bool {
+  file_details.metadata(path, follow: false) is some(found) and found.kind is :link
 }
 
 fn not_kept(reason: Str) -> Failure { :output_lost("{reason}, so the earlier file can't be kept") }

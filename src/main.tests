@@ -267,6 +267,46 @@ test "an edition with the copy's name is never overwritten" with scenarios {
   })
 }
 
+test "a link with the copy's name is replaced, and what it led to is left alone" with scenarios {
+  with_editions("a", "b", () => {
+    write_file("out", "earlier")
+    write_file("letter", "Dear printer")
+    if each(false, true) {
+      file_details.make_hard_link("./{each("out", "letter")}", "out.old")
+    } else {
+      targets: [Path; 4] = ["out", "letter", "/dev/null", "nowhere"]
+      file_details.make_symlink(targets[each(0..4)], "out.old")
+    }
+
+    expect run_command("compare old new -o out").exit_code == 0
+    expect saved_replacements().sheets.size == 1 and read_file("out.old") == "earlier"
+    expect read_file("letter") == "Dear printer" and read_file("nowhere") is none
+  })
+}
+
+test "an --out that's a link has its copy beside it, unless it leads there" with scenarios {
+  with_editions("a", "b", () => {
+    write_file("real", "earlier")
+    file_details.make_symlink("real", "out")
+    expect run_command("compare old new -o out").exit_code == 0
+    expect read_file("out.old") == "earlier" and io.is_same_file("out", "real")
+
+    file_details.make_symlink("loop.old", "loop")
+    if each(false, true) {
+      write_file("loop.old", "earlier")
+    } else {
+      file_details.make_symlink("out.old", "loop.old")
+    }
+
+    expect run_command("compare old new -o loop") == cannot_keep("loop.old: --out is a link to it")
+    expect io.read_text("loop") == "earlier"
+  })
+}
+
+expect is_stream(each("/dev/stdout", "//dev/./stderr", "/dev/fd/1", "/dev/fd/2"), each(0, 9))
+expect is_stream("/dev/fd/3", 0) and not is_stream("/dev/fd/3", 9)
+expect not is_stream(each("dev/stdout", "/dev/shm/out", "/dev/../out", "/dev/fd/3/out"), 0)
+
 test "a run that stops early, or has no --out, touches neither file" with scenarios {
   with_files([("old", book("a")), ("new", book("b")), ("bad", [])], () => {
     write_file("out", "earlier")
