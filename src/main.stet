@@ -42,11 +42,18 @@ CostOptions is cli.Cli { pages_per_sheet as "-p --pages-per-sheet N" }
 type Failure = invalid_file(Text) | cannot_start(Text) | output_lost(Text)
 
 // The program changes no file, other than as the claims of `compare` allow.
-claim never uses files except [files.read, io.save, io.copy_file, io.remove, io.lock]
+claim never uses files except [
+  files.read,
+  io.save,
+  io.copy_file,
+  io.remove,
+  io.Folder.open_to_edit,
+  io.Folder.lock,
+]
+
 claim never uses io.save except [compare]
 claim never uses io.copy_file except [compare]
 claim never uses io.remove except [compare]
-claim never uses io.lock except [compare]
 
 fn read_with<T: Owned>(path: Path, interpret: fn([u8]) -> T fails edition.Invalid) -> T {
   file = io.read(path) catch e { fail Failure.cannot_start(e.unquoted()) }
@@ -59,8 +66,14 @@ fn print(text: Str) {
   }
 }
 
+spec fn is_free_for_copy(kept: Path, out: Path, old_path: Path, new_path: Path) -> Bool {
+  kept == kept_path(out)
+    and io.is_same_file(old_path, kept) returned false
+    and io.is_same_file(new_path, kept) returned false
+}
+
 fn compare(old_path: Path, new_path: Path, out: cli.File?, pages_per_sheet: PagesPerSheet) {
-  // Only --out is written, and only once it's known to be neither edition.
+  // Only --out is saved, and only once it's known to be neither edition.
   claim before io.save(saved, _, _) {
     out?.path() == saved
       and io.is_same_file(old_path, saved) returned false
@@ -82,6 +95,30 @@ fn compare(old_path: Path, new_path: Path, out: cli.File?, pages_per_sheet: Page
   }
 
   claim if succeeds and out is not none { io.save returned _ }
+
+  // No file is saved over until it has been copied, unless it has those very bytes.
+  claim before io.save(saved, file, _) {
+    io.copy_file(saved, kept_path(saved)) returned _
+      or (any io.read(path, _) returned held { path == saved and held == file })
+      or any io.stat(path) returned found {
+        path == saved
+          and if found is some(stat) {
+            stat.kind is not :file or is_stream(saved.display(), stat.size)
+          }
+      }
+  }
+
+  // Only --out is copied, and only to its ".old" name, which is neither edition.
+  claim before io.copy_file(from, to, _) {
+    out?.path() == from and is_free_for_copy(to, from, old_path, new_path)
+  }
+
+  // Nothing is removed but a link that has that name.
+  claim before io.remove(removed, _) {
+    out is some(named)
+      and is_free_for_copy(removed, named.path(), old_path, new_path)
+      and is_link(removed) returned true
+  }
 
   before = read_with(old_path, edition.read)
   after = read_with(new_path, edition.read)
@@ -145,7 +182,7 @@ fn is_stream(path: Str, size: Int) -> Bool {
 // A folder that's missing is for the save to report, and one that can't be locked may still be
 // written to.
 fn lock_folder_of(out: cli.File) -> io.Lock? {
-  io.lock("{out.setting().parent_folder()}/") catch e {
+  io.Folder.open_to_edit("{out.setting().parent_folder()}").lock() catch e {
     if e.reason is :missing | :not_folder | :denied | :unsupported { return none }
     fail Failure.output_lost(e.unquoted())
   }

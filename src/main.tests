@@ -325,6 +325,15 @@ test "a run that stops early, or has no --out, touches neither file" with scenar
   })
 }
 
+test "the earlier file is kept on a disk that has no locks" with scenarios {
+  with_editions("a", "b", () => {
+    scenarios.main_host().edit_disk(disk => { disk.has_flock = false })
+    write_file("out", "earlier")
+    expect run_command("compare old new -o out").exit_code == 0
+    expect read_file("out.old") == "earlier"
+  })
+}
+
 test "a device has nothing to keep" with scenarios {
   with_editions("a", "b", () => {
     expect run_command("compare old new -o /dev/null") == run_command("compare old new")
