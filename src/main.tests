@@ -254,6 +254,18 @@ test "a file that can't be read, or a copy that can't be written, stops the run"
   })
 }
 
+test "a disk with no room for the copy leaves both files as they were" with scenarios {
+  with_editions("a", "b", () => {
+    write_file("out", "earlier")
+    write_file("out.old", "oldest")
+    scenarios.main_host().edit_disk(disk => { disk.free_bytes = 3 })
+    result = run_command("compare old new -o out")
+    expect (result.exit_code, result.stdout) == (3, "")
+    expect result.stderr.starts_with("reprint: out.old: ")
+    expect read_file("out") == "earlier" and read_file("out.old") == "oldest"
+  })
+}
+
 test "an edition with the copy's name is never overwritten" with scenarios {
   with_files([("other", book("a")), ("out.old", book("b"))], () => {
     command = "compare {each("other out.old", "./out.old other")} -o out"
