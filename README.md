@@ -26,9 +26,11 @@ Build it with `stet build`, which writes tmp/main. Then compare the two sample e
       sheet 1, pages 1-2
       sheet 3, pages 5-6
 
-A sheet holds 16 pages unless you say otherwise, and without `--out` nothing is written. A run that fails leaves an earlier file of replacements alone. Distances are in the typesetter's units. An "old line" is counted on the old edition's page, and any other on the new one's. To see the numbered lines of a book, or what's in a file of replacements:
+A sheet holds 16 pages unless you say otherwise, and without `--out` nothing is written. Distances are in the typesetter's units. An "old line" is counted on the old edition's page, and any other on the new one's. To see the numbered lines of a book, or what's in a file of replacements:
 
     tmp/main show tmp/sheets.redo
+
+If `--out` names a file that's already there, what it held is kept beside it with ".old" added, so tmp/sheets.redo is kept as tmp/sheets.redo.old. That replaces any file with that name, so there's only one earlier version. Nothing is kept, and the ".old" file is left alone, if `--out` names nothing yet, a device such as /dev/null, or a file that's already just what would be written. If the earlier file can't be kept, as when an edition has the ".old" name, it's left as it was, and the run stops with no report and names the file that's in the way. However a run ends, the earlier file is there in full under one of the two names.
 
 The books hold no letter shapes, so a font is known by its name and size. If both editions have a font, and give one of its letters different widths, the report ends with a line for that font:
 
@@ -36,7 +38,7 @@ The books hold no letter shapes, so a font is known by its name and size. If bot
 
 That changes no sheet, so look at the font before you bind old sheets with new ones. A font that was redrawn with the same widths can't be noticed.
 
-The exit code is 0 whether or not the editions differ. It's 1 for a damaged book, 2 for a wrong command line or a file that can't be read, and 3 if the output couldn't be written.
+The exit code is 0 whether or not the editions differ. It's 1 for a damaged book, 2 for a wrong command line or a file to compare or show that can't be read, and 3 if the output couldn't be written or the earlier file couldn't be kept.
 
 Two editions of 1,400 pages take about two seconds, and about 1 GB of memory.
 
@@ -104,7 +106,9 @@ Saving them:
 
 - The replacements have every page of each sheet, in order and byte for byte, with the new edition's fonts. Their file reads back as exactly what was put in it.
 - A comparison with `--out` only succeeds once it has saved just those replacements, for the two files that it read.
-- Nothing else is saved, and that's only saved after the system has said that `--out` is neither edition.
+- They're only saved to `--out`, and only after the system has said that it's neither edition.
+- They aren't saved until the file that's there has been copied to its ".old" name, unless it was found to be missing, to be no ordinary file, or to have those very bytes.
+- The only other file that's written or removed is the one with that name, and only after the system has said that it's neither edition.
 
 Working out the costs:
 
@@ -115,7 +119,7 @@ Finding redrawn fonts:
 
 - A font is picked for a warning exactly when a letter that both editions list for it has a width in one that it never has in the other. So a book that's compared with itself has none.
 
-The proofs start after the command line has been read, and stop at the call that saves the file. They say nothing about what's printed, or about a run that panics or runs out of memory. They rest on FORMAT.md as it's restated in the `spec` functions of src/fields.stet, format.stet, fonts.stet and page.stet, and take CRC-32, varints and white space from Stet's library.
+The proofs start after the command line has been read, and stop at the calls that copy, remove and save files. They say nothing about what's printed, or about a run that panics or runs out of memory. They rest on FORMAT.md as it's restated in the `spec` functions of src/fields.stet, format.stet, fonts.stet and page.stet, and take CRC-32, varints and white space from Stet's library.
 
 ## What's only tested
 
@@ -129,5 +133,7 @@ The proofs start after the command line has been read, and stop at the call that
 - That each font with other widths gets one warning, in order, at the end of the report.
 - Reading the command line, printing the lists of pages and sheets, `show`, and the exit codes.
 - That a link to an edition counts as that edition, and that a crash or a power cut never leaves half a file.
+- That the earlier file survives a crash, a power cut, a failing disk, links between its two names, and two runs at once.
+- That the copy's name is `--out` with ".old" added, which names count as streams and so as no ordinary file, and that the ".old" file is left alone when there's nothing to keep.
 
 That every changed page has an explanation is checked on every run.
