@@ -106,9 +106,8 @@ Saving them:
 
 - The replacements have every page of each sheet, in order and byte for byte, with the new edition's fonts. Their file reads back as exactly what was put in it.
 - A comparison with `--out` only succeeds once it has saved just those replacements, for the two files that it read.
-- They're only saved to `--out`, and only after the system has said that it's neither edition.
-- They aren't saved until the file that's there has been copied to its ".old" name, unless it was found to be missing, to be no ordinary file, or to have those very bytes.
-- The only other file that's written or removed is the one with that name, and only after the system has said that it's neither edition.
+- Only two files are ever written or removed: `--out`, and the copy of what it held. Neither is touched until the system has said that it isn't one of the editions.
+- The copy is made before `--out` is saved. It's only skipped if `--out` was missing, already had those very bytes, or was taken for a device or a stream. That the copy is still there when the run ends is only tested.
 
 Working out the costs:
 
@@ -119,7 +118,9 @@ Finding redrawn fonts:
 
 - A font is picked for a warning exactly when a letter that both editions list for it has a width in one that it never has in the other. So a book that's compared with itself has none.
 
-The proofs start after the command line has been read, and stop at the calls that copy, remove and save files. They say nothing about what's printed, or about a run that panics or runs out of memory. They rest on FORMAT.md as it's restated in the `spec` functions of src/fields.stet, format.stet, fonts.stet and page.stet, and take CRC-32, varints and white space from Stet's library.
+No printed report is proved. The rules above are about the answers that are worked out, and it's only tested that a report gives those answers, for the two editions that you named. So the file of replacements is proved to hold the right sheets, but the printed list of them isn't.
+
+The proofs start once the command line has been turned into file names and a sheet size, and stop at the calls that copy, remove and save files. They don't cover a run that panics or runs out of memory. They rest on FORMAT.md as it's restated in the `spec` functions of src/fields.stet, format.stet, fonts.stet and page.stet, and take CRC-32, varints and white space from Stet's library.
 
 ## What's only tested
 
@@ -133,7 +134,8 @@ The proofs start after the command line has been read, and stop at the calls tha
 - That each font with other widths gets one warning, in order, at the end of the report.
 - Reading the command line, printing the lists of pages and sheets, `show`, and the exit codes.
 - That a link to an edition counts as that edition, and that a crash or a power cut never leaves half a file.
-- That the earlier file survives a crash, a power cut, a failing disk, links between its two names, and two runs at once.
-- That the copy's name is `--out` with ".old" added, which names count as streams and so as no ordinary file, and that the ".old" file is left alone when there's nothing to keep.
+- That the earlier file is there in full however a run ends. Crashes, power cuts, a failing disk, links between its two names and two runs at once are all tried.
+- That the copy's name is `--out` with ".old" added, and that the ".old" file is left alone when there's nothing to keep.
+- That only names such as /dev/stdout are taken for streams, which get no copy.
 
-That every changed page has an explanation is checked on every run.
+That every changed page has an explanation is checked on every run of `compare`.
