@@ -68,3 +68,77 @@ Each of these follows from a rule or a limit that's written down, but could hurt
 8. **Is `may edit anything` acceptable in package.stet?** Claims confine what's written, but nothing confines what's read.
 
 The limits that the owner has already settled are as README.md says. "resign" to "re-sign", "/tmp/cache" to "/tmp/ cache" at a line's end, and a small listing that's put at the foot of the next page are all "text only moved".
+
+## 2027-01-08, second review, at 2de16e5
+
+I looked where the first review didn't, and found four more bugs. Each reports untouched text as changed or out of order. I found no wrong sheet, no lost file, no panic and no slow case. The code hasn't changed, so the first review's bugs and questions still stand.
+
+What I tried, on the built program:
+
+- Books of about 400 pages with chapters added, cut, moved, swapped and repeated, a book that's printed twice over, and one inside another.
+- 3,000 listings of real Python, with blocks added, cut and repeated. None was said to have more changed words than it had.
+- Large initials, notices on blank pages, rules above footnotes, deeper pages, combining accents and web addresses.
+- 10,000 drawn pairs with positions, sizes and widths at their limits, and 10,000 files of replacements with extreme counts.
+- 300,000 blank pages, 50,000 fonts, a page of 50,000 lines, and books of only 0s and 1s. None took over 5 s. Two editions of 5,000 pages took 3 GB.
+- Files and folders that can't be read or written, with root's power to ignore permissions dropped. Also a full or closed standard output, pipes as `--out`, and odd command lines.
+
+### Bugs
+
+This writes the books for bugs 1 and 2. Run it with `PYTHONPATH=test`.
+
+    from typesetter import encode
+
+    def write(name, pages):  # Each page is a list of lines, and gets a page number.
+        open(name, "wb").write(encode([
+            [(6000 * at, 1200 * row, word)
+             for row, line in enumerate(page) for at, word in enumerate(line.split())]
+            + [(15000, 60000, str(number))] for number, page in enumerate(pages, 1)]))
+
+    def chapter(name, pages):
+        return [[f"{name} page {page} line {line}" for line in range(40)] for page in range(pages)]
+
+    blank = [["This page is intentionally left blank"]]
+    a, b, c = (chapter(name, 9) + blank for name in "ABC")
+    write("1-old.book", b + c)
+    write("1-new.book", a + b + c)
+
+    x, y, z = chapter("X", 10), chapter("Y", 30), chapter("Z", 30)
+    write("2-old.book", x + y + x + z)
+    write("2-new.book", y + x + z)
+
+**1. In a book with "This page is intentionally left blank", adding a chapter puts whole untouched chapters "out of order".**
+
+- Input: `costs 1-old.book 1-new.book`. A chapter is added at the front, and each chapter ends with that notice.
+- Right: chapter A is added, and B and C only moved, in order, with their notices. SPEC.md has such text told from changes, and no limit in README.md covers it.
+- Seen: all 720 lines of B and C are listed as corrections, as in `page 11, lines 1-40 came from page 1, out of order`.
+- It happens when both editions have the notice on one page number, which is common. I added one chapter to each of 40 drawn books of 20 uneven chapters. In 18, from 495 to 2,950 untouched lines were "out of order", and in 7 more a few were. With the notices left off, none was.
+
+**2. When a chapter is in the book twice, cutting the first copy is reported as moving it and cutting the second.**
+
+- Input: `costs 2-old.book 2-new.book`. Pages 1-10 are cut, and nothing else is done.
+- Right: one disturbance, with old pages 1-10 removed and nothing out of order, since the rest of the text is all there in its old order. The program says that if the book has no page numbers.
+- Seen: `page 31, lines 1-40 came from page 1, out of order`, and so on for 400 lines, and then old pages 41-50 as removed. The one cut is priced as two disturbances, each with "2 for it alone", so the author is offered a correction to take back that she never made.
+- Swapping the editions, so that the copy is added, goes wrong in the same way. Cutting a repeated chapter hit all of 40 drawn books, and cutting ten repeated paragraphs hit 6 of 40.
+
+**3. Beside a large initial, a plain reflow is "words changed".**
+
+- Input: a "T" of size 2400 at (0, 1200), which is two lines deep. The lines are at (1200, 0), (1200, 1200) and (0, 2400). They're "he pump moves water / up to the tank / on the hill" in the old edition, and "he pump moves / water up to the / tank on the hill" in the new.
+- Right: "text only moved". No word changed, and the limits on reflowed text don't name initials.
+- Seen: `line 2: "water Tup" became "Twater up"`, which `costs` lists as a correction. With a gap of 300 after the initial, "water" is removed and added.
+
+**4. If the pages are made a line deeper, each page's own number is "removed" and "added".**
+
+- Input: 40 different lines, 1200 apart, with 10 to a page in the old edition and 11 in the new. There's no running head. The page number is at the foot, and goes down by 1200 to make room.
+- Right: "text only moved", with the number slid down. NOTES.md says that a number is compared with the one on the same page. The program gets it right if the pages also have a running head.
+- Seen: `compare` says `Page 1: words changed`, with `old line 11: removed "1"` and `line 12: added "1"`, and the same on every page but the last. So the author can't tell which pages to proofread. `costs` is right.
+
+### For the owner to decide
+
+I saw each of these. They're numbered on from the first review's.
+
+9. **Should a line that's taken for a head be free to move?** "Danger: switch off the power first" stands above the text of pages 1 and 2, and is moved from page 2 to page 5. That's "text only moved", and `costs` lists no correction. It's the same in a book of one page, when a first paragraph of one line, "Switch off the power", is put last.
+10. **Should `--out` write to a pipe?** The ticket says that a pipe "is written as it is today". But a named pipe, or `-o >(lpr)`, is refused with exit code 3, which README.md doesn't say. `-o /dev/stdout > file` exits with 0, but the report is added to the file, so `show` calls it damaged.
+11. **Should a read-only `--out` be refused before it's copied?** Making the file that was sent read-only is an easy way to meet question 4: the run fails, and the version before it is gone. If there was no ".old" file, the failed run leaves a read-only one, which stops later runs even once `--out` is writable.
+12. **Should text flow past the rule above footnotes?** The format has no rules, so one has to be made of letters, such as underscores. If they're in the text's size, every line that spills past is "out of order", and is a correction in `costs`. This is question 6, but on every page that has a footnote.
+13. **Should other breaks inside a word be allowed, or be listed as limits?** "www.example." above "com", and "pump" above "—and", are changed words when they only reflow.
+14. **Where does a combining accent of no width belong?** If it's placed straight after its letter, as Unicode orders it, it's read with the next letter. So "résumé" is quoted as "reśumé", and is a changed word once it's broken as "ré-" above "sumé".
