@@ -756,3 +756,59 @@ test "costs fails as compare does, and has no --out" with scenarios {
     expect read_file_bytes("sheets.redo") is none
   })
 }
+
+test "costs lists a correction to a page's own title" with scenarios {
+  before = [
+    "Always open the valve;;start the motor;watch the gauge",
+    "Check the oil;;use a clean stick;wipe it dry",
+    "Drain the tank;;stop at noon;keep a log",
+  ].join("|")
+  after = before.replace("Always", "Never").replace("Drain", "Fill")
+
+  with_editions(before, after, () => {
+    expect run_command("costs old new -p 1") == CommandResult {
+      stdout: """
+        Disturbance 1 (page 1) needs 1 sheet, 1 for it alone
+          page 1, line 1: "Always" became "Never"
+
+        Disturbance 2 (page 3) needs 1 sheet, 1 for it alone
+          page 3, line 1: "Drain" became "Fill"
+
+        2 pages look different: 1, 3.
+        Remake 2 of 3 sheets:
+          sheet 1, page 1, for disturbance 1
+          sheet 3, page 3, for disturbance 2
+
+        """,
+    }
+  })
+}
+
+test "costs lists a correction that stands where a page number could" with scenarios {
+  before = [
+    "Dsoes;;weigh the child;wash your hands;read the label;then give 5 mg",
+    "Dsoes;;wait an hour;take the pulse;;If it is slow",
+    "Dsoes;;call a doctor;keep a log;;Store it cold",
+  ].join("|")
+  after = before.replace("Dsoes", "Doses").replace("5", "50")
+
+  with_editions(before, after, () => {
+    expect run_command("costs old new -p 1") == CommandResult {
+      stdout: """
+        Disturbance 1 (pages 2-3) needs 2 sheets, 2 for it alone
+          heads or page numbers differ on pages 2-3
+
+        Disturbance 2 (page 1) needs 1 sheet, 1 for it alone
+          page 1, line 5: "5" became "50"
+          heads or page numbers differ on page 1
+
+        3 pages look different: 1-3.
+        Remake 3 of 3 sheets:
+          sheet 1, page 1, for disturbance 2
+          sheet 2, page 2, for disturbance 1
+          sheet 3, page 3, for disturbance 1
+
+        """,
+    }
+  })
+}
