@@ -300,3 +300,56 @@ test "in any layout, a page whose words changed has its corrections listed, or d
     }
   }
 }
+
+// What a page may have on each of its baselines. `wording` is that without its digits.
+table Row     | text: Str     | wording: Str {
+  gap         | ""            | ""
+  another_gap | ""            | ""
+  head        | "Pumps 1"     | "Pumps"
+  next_head   | "Pumps 2"     | "Pumps"
+  number      | "7"           | ""
+  dose        | "give 5 mg"   | "give mg"
+  larger_dose | "give 50 mg"  | "give mg"
+  always      | "Always open" | "Always open"
+  never       | "Never open"  | "Never open"
+}
+
+type Rows = [Row; 6]
+type Leaves = List<Rows> where 1 <= it.size <= 4
+
+fn set_rows(book: [Rows]) -> Text {
+  book.map(rows => rows.map(row => row.text).join(";")).join("|")
+}
+
+// Whether each of the phrase's lines is also on that baseline of another page, in either edition.
+fn recurs_in(phrase: Phrase, ours: [Rows], theirs: [Rows]) -> Bool {
+  Place { page, line } = phrase.place
+  inked = [0, 1, 2, 3, 4, 5].filter(at => not ours[page][at].text.is_empty())
+  inked[line..line + phrase.line_count].all(at => [0, 1, 2, 3].any(other => {
+    other != page and [ours.get(other), theirs.get(other)].any(found => {
+      found is some(rows) and rows[at].text != "" and rows[at].wording == ours[page][at].wording
+    })
+  }))
+}
+
+test "costs lists every changed word, unless each line that holds it recurs" (
+  before: Leaves,
+  edits: List<(u8, u8, Row)>,
+) {
+  var after: List<Rows> = copy before
+  for (page, at, row) in edits.first_items(4) { after[Int(page) % after.size][at % 6] = row }
+  (old_pages, new_pages) = (resolved(set_rows(before)), resolved(set_rows(after)))
+  found = changes.find(old_pages, new_pages, sheets.plan(old_pages, new_pages, 1).changed_pages)
+  items = costed(set_rows(before), set_rows(after))
+
+  for change in found.words {
+    recurs = match change {
+      :removed(was) => recurs_in(was, before, after)
+      :added(now) => recurs_in(now, after, before)
+      :replaced(was, now) => recurs_in(was, before, after) and recurs_in(now, after, before)
+    }
+
+    expect recurs
+      or word_notes(change).any(note => items.has("page {note.place.page + 1}, {note.text}"))
+  }
+}
