@@ -14,7 +14,7 @@ None.
 8. A warning never changes which sheets are remade, and a book compared with itself gets none.
 9. In `costs`, every changed page is in exactly one disturbance, and the sheets to remake are exactly those that `compare` gives.
 10. A sheet that one disturbance needs alone holds no changed page of another, so putting that one's pages back as they were leaves no changed page on it.
-11. No correction that `compare` reports is missing from the list that `costs` gives.
+11. `costs` lists every changed word that `compare` reports, unless each line that holds it, old and new, recurs. It lists every line that's out of order.
 12. However a run ends, what the `--out` file held before it is still there in full, under that name or with ".old" added.
 13. Keeping the earlier file changes neither the report nor the replacements of a run that succeeds.
 
@@ -47,6 +47,7 @@ None.
 - Footnotes that have changed are compared apart from the text around them, if fewer words then differ. One that changes, and also moves to another page past an unchanged line, is reported as removed and added. So is a footnote's word that passes an unchanged line of a footnote.
 - A word that changes and lands on another page is reported on both pages.
 - For `costs`, a line that only one edition sets apart may be a short paragraph, so it's text. It's a head or a page number after all if a line on its baseline recurs, or if the other edition has nothing on its page. Changed words that are partly text are a correction.
-- A correction runs over a page break if one page's text ends with a changed word and the next one's begins with one, past any pages that have no text. That's judged both with the footnotes and without them, since small type may be a listing that runs on. A line that's out of order counts as unchanged words there.
+- `costs` only leaves out changed words of a head or a page number if each line that holds them recurs: apart from its digits, spacing and fonts, it's also on that baseline of another page, in either edition. Words that were only added, or only removed, are held by one edition's lines.
+- A correction runs over a page break if one page's text ends with a changed word and the next one's begins with one, past any pages that have no text. That's judged both with the footnotes and without them, since small type may be a listing that runs on, and likewise with and without the heads that don't recur. A line that's out of order counts as unchanged words there.
 - A page that's joined to others because it lies between them isn't also joined to the pages on which only a head or a page number differs.
 - `costs` says that a head or a page number differs even if it only slid, was respaced or went along with its page.

@@ -60,7 +60,7 @@ Two editions of 1,400 pages take about two seconds, and about 1 GB of memory.
       sheet 1, pages 1-2, for disturbance 1
       sheet 3, pages 5-6, for disturbance 2
 
-A correction is whatever `compare` reports as changed words or as out of order. Running heads and page numbers are neither corrections nor text, unless they're out of order, and one line gives the pages where they differ. A disturbance is a group of changed pages:
+A correction is whatever `compare` reports as changed words or as out of order. Running heads and page numbers aren't text, and one line gives the pages where they differ. But the pages can't always tell a head from text, so changed words are only left out if each line that holds them, old and new, recurs: apart from its digits, it's also on that baseline of another page, in either edition. A disturbance is a group of changed pages:
 
 1. If text went in order from one page to another, both are joined, and so is every changed page between.
 2. The same goes for a correction that runs over a page break, with no unchanged word inside it, footnotes aside.
@@ -86,7 +86,7 @@ The limits below only affect how a page's change is explained. Its sheet is rema
 
 - The pages can't tell which correction inside a disturbance pushed the text along.
 - Nor can they tell that a changed index entry follows from another correction, so it's listed as a correction of its own.
-- Text that's set apart where a head or a page number could stand may be taken for one, such as a short last paragraph on a page that only one edition has. A change to it is then only given as "heads or page numbers differ", and `compare` has its words.
+- Text that stands where a head or a page number could, and recurs, may be taken for one. So if pages end with a total, "Total: 50 mg" to "Total: 500 mg" is only given as "heads or page numbers differ", and `compare` has its words.
 
 ## What's proved
 
@@ -130,7 +130,7 @@ The proofs start once the command line has been turned into file names and a she
 - That text which only reflows has no changed words, even if it repeats itself or is widely spaced, or flows past long or renumbered footnotes, breaks at a word's own hyphen or dash, or goes onto a page that only one edition has.
 - Finding lines, words, heads and footnotes, and the wording of the report. These go by spacing, so an odd layout can make them wrong (see the limits above), but they have no say in which sheets are remade.
 - Which pages make up a disturbance. That's checked against a plain model of the four rules, and against what was really done to drawn books.
-- That `costs` lists every correction that `compare` reports, and prints the same sheets to remake. Its counts and the order of its disturbances are only tested too.
+- That `costs` lists every changed word that `compare` reports, unless its lines recur, and every line that's out of order. Also that it prints the same sheets to remake. Its counts and the order of its disturbances are only tested too.
 - That each font with other widths gets one warning, in order, at the end of the report.
 - Reading the command line, printing the lists of pages and sheets, `show`, and the exit codes.
 - That a link to an edition counts as that edition, and that a crash or a power cut never leaves half a file.

@@ -9,15 +9,17 @@ import ./ties { Ties }
 import ./wording { Comparison, Edit, PlacedWord }
 
 // Consecutive words on one page. They start at `place`, and reach over `line_count` lines. It
-// `is_head_or_number` if all of those lines are.
-pub data Phrase { place: Place, line_count: Int, words: List<Word>, is_head_or_number: Bool }
+// `is_recurring_head` if all of those lines are.
+pub data Phrase { place: Place, line_count: Int, words: List<Word>, is_recurring_head: Bool }
 
 pub type WordChange = replaced(Phrase, Phrase) | removed(Phrase) | added(Phrase)
 
-pub fn WordChange.is_head_or_number(self) -> Bool {
+// The pages can't always tell a head from text. So any change is a correction unless all of its
+// lines are heads or page numbers that recur.
+pub fn WordChange.is_correction(self) -> Bool {
   match self {
-    :replaced(was, now) => was.is_head_or_number and now.is_head_or_number
-    :removed(phrase) | :added(phrase) => phrase.is_head_or_number
+    :replaced(was, now) => not (was.is_recurring_head and now.is_recurring_head)
+    :removed(phrase) | :added(phrase) => not phrase.is_recurring_head
   }
 }
 
@@ -81,7 +83,7 @@ fn Changes.add_edit(edit self, paired: Pairing, change: Edit) {
   found = word_changes(paired, change)
   for part in found {
     (from, to) = part.pages()
-    @ties.add(from, to, part.is_head_or_number())
+    @ties.add(from, to, is_head_or_number: not part.is_correction())
   }
 
   @words += found
@@ -114,15 +116,15 @@ fn word_changes(paired: Pairing, change: Edit) -> List<WordChange> {
 fn phrases(lines: [BookLine], words: [PlacedWord]) -> List<Phrase> {
   var found = List<Phrase>()
   for placed in words {
-    BookLine { place, is_head_or_number, .. } = lines[placed.line]
+    BookLine { place, is_recurring_head, .. } = lines[placed.line]
     if edit found.last() is some(phrase)
         and phrase.place.page == place.page
         and place.line <= phrase.place.line + phrase.line_count {
       phrase.line_count = place.line - phrase.place.line + 1
       phrase.words.push(placed.word)
-      if not is_head_or_number { phrase.is_head_or_number = false }
+      if not is_recurring_head { phrase.is_recurring_head = false }
     } else {
-      found.push(Phrase { place, line_count: 1, words: [placed.word], is_head_or_number })
+      found.push(Phrase { place, line_count: 1, words: [placed.word], is_recurring_head })
     }
   }
 

@@ -76,12 +76,19 @@ fn Drawn.extra(self, page: Int) -> Extra {
   if page < @shared_page_count() { @extras[page % 6] } else { :nothing }
 }
 
+// A title that's on only one page would be a correction, which report.tests and run_ons.tests try.
+fn Drawn.new_head(self, page: Int) -> Str {
+  titles = List.filled_by(@shared_page_count(), at => @extra(at).new_head == "Title")
+  head = @extra(page).new_head
+  if head == "Title" and titles.count(is_title => is_title) < 2 { "Head" } else { head }
+}
+
 fn Drawn.edition(self, is_new: Bool) -> List<Page> {
   margin = ";".repeat(20)  // This sets a head apart, however widely the text is spaced.
   var pages = List<Text>()
   for at, body in @bodies(is_new) {
     extra = @extra(at)
-    (head, note) = if is_new { (extra.new_head, extra.new_note) } else { ("Head", extra.old_note) }
+    (head, note) = if is_new { (@new_head(at), extra.new_note) } else { ("Head", extra.old_note) }
     gap = ";".repeat(25 - body.count(";"))
     pages.push("{head}{margin}{body}{gap}{note.replace("#", "{at}")}{margin}#{at + 1}")
   }
@@ -154,7 +161,7 @@ test "the disturbances are what was done to the book, and list all of compare's 
   expect found.map(one => one.pages).sorted() == drawn.disturbances(plan.changed_pages)
 
   heads = plan.changed_pages.filter(
-    page => page >= drawn.shared_page_count() or drawn.extra(page).new_head != "Head"
+    page => page >= drawn.shared_page_count() or drawn.new_head(page) != "Head"
   )
   expect changed.ties.margin_pages == Set.of(heads)
 

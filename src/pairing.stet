@@ -26,6 +26,7 @@ pub data BookLine {
   partner: Int? = none,
   is_surely_margin: Bool = false,  // if so, it's never taken for text of the body that moved
   is_head_or_number: Bool = false,  // it's surely in a margin, or is likely to be
+  is_recurring_head: Bool = false,  // it's a head or a number that's also on another page
   footnotes_before: Int = 0,  // how many lines of unchanged footnotes come before it in the book
 }
 
@@ -42,6 +43,7 @@ pub fn pair_lines(before: [Page], after: [Page], changed_pages: [Int]) -> Pairin
   confirm_margins(edit pairing.after, pairing.before)
   mark_heads_and_numbers(edit pairing.before)
   mark_heads_and_numbers(edit pairing.after)
+  pairing.mark_recurring_heads()
 
   // The surest evidence goes first. Runs come before body lines that are merely in the same spot,
   // since a sliding listing often puts one closing brace just where another was.
@@ -113,6 +115,31 @@ fn mark_heads_and_numbers(edit lines: List<BookLine>) {
   for edit line in lines {
     line.is_head_or_number = line.is_surely_margin or recurring.has(line.line.baseline)
   }
+}
+
+// A line recurs if, apart from its digits, it's also on that baseline of another page, in either
+// edition.
+fn Pairing.mark_recurring_heads(edit self) {
+  var baselines = Set<Int>(), pages = Map<(Int, List<Char>), Set<Int>>()
+  for lines in [@before[..], @after[..]] {
+    for line in lines {
+      if line.is_head_or_number { baselines.add(line.line.baseline) }
+    }
+  }
+
+  for lines in [@before[..], @after[..]] {
+    for line in lines {
+      if not baselines.has(line.line.baseline) { continue }
+      pages.get_or_insert(furniture.end_key(line.line), Set()).add(line.place.page)
+    }
+  }
+
+  for edit line in @before { line.mark_if_recurring(pages) }
+  for edit line in @after { line.mark_if_recurring(pages) }
+}
+
+fn BookLine.mark_if_recurring(edit self, pages: Map<(Int, List<Char>), Set<Int>>) {
+  @is_recurring_head = @is_head_or_number and pages[furniture.end_key(@line)].size > 1
 }
 
 fn Pairing.count_footnotes(edit self) {

@@ -71,7 +71,7 @@ pub fn disturbances(found: [Disturbance], changes: Changes) -> Text {
 fn corrections(changes: Changes) -> List<Note> {
   var notes = List<Note>()
   for change in changes.words {
-    if not change.is_head_or_number() { notes.extend(word_notes(change).last_items(1)) }
+    if change.is_correction() { notes.extend(word_notes(change).last_items(1)) }
   }
 
   for move in changes.moves {

@@ -6,15 +6,22 @@ import ./wording { Edit, PlacedWord }
 // How the text of a page begins and ends, in one edition.
 data Edges { page: Int, begins_changed: Bool, ends_changed: Bool }
 
+// Which doubtful lines are taken for text. A lone head is one that doesn't recur.
+data Reading { with_footnotes: Bool, with_lone_heads: Bool }
+
 // Returns the pages on each side of every such break. Some may be there twice.
 pub fn find(paired: Pairing, edits: [Edit]) -> List<(Int, Int)> {
   var breaks = List<(Int, Int)>()
 
   // Text runs on past a footnote. But what looks like one may be a listing, which runs on itself.
+  // In the same way, what looks like a head may be a title.
   for with_footnotes in [false, true] {
-    before = edges_of(paired.before, edits, change => change.removed, with_footnotes)
-    after = edges_of(paired.after, edits, change => change.added, with_footnotes)
-    breaks += breaks_within(before) + breaks_within(after) + gaps(paired, edits, with_footnotes)
+    for with_lone_heads in [false, true] {
+      reading = Reading { with_footnotes, with_lone_heads }
+      before = edges_of(paired.before, edits, change => change.removed, reading)
+      after = edges_of(paired.after, edits, change => change.added, reading)
+      breaks += breaks_within(before) + breaks_within(after) + gaps(paired, edits, reading)
+    }
   }
 
   breaks
@@ -25,7 +32,7 @@ fn edges_of(
   lines: [BookLine],
   edits: [Edit],
   words_of: fn(Edit) -> [PlacedWord],
-  with_footnotes: Bool,
+  reading: Reading,
 ) -> List<Edges> {
   var changed_starts = Set<Int>(), changed_ends = Set<Int>()
   for change in edits {
@@ -37,7 +44,7 @@ fn edges_of(
 
   var found = List<Edges>()
   for index, line in lines {
-    if not is_text(line, with_footnotes) { continue }
+    if not reading.is_text(line) { continue }
     (page, ends_changed) = (line.place.page, changed_ends.has(index))
     if edit found.last() is some(last) and last.page == page {
       last.ends_changed = ends_changed
@@ -62,12 +69,12 @@ fn breaks_within(edition: [Edges]) -> List<(Int, Int)> {
 
 // The words that went may all be on earlier pages than those that took their place, or on later
 // ones. Returns the pages on each side of every such gap.
-fn gaps(paired: Pairing, edits: [Edit], with_footnotes: Bool) -> List<(Int, Int)> {
+fn gaps(paired: Pairing, edits: [Edit], reading: Reading) -> List<(Int, Int)> {
   var found = List<(Int, Int)>(), old_pages = List<Int>(), new_pages = List<Int>()
   for at, change in edits {
-    old_pages += text_pages(paired.before, change.removed, with_footnotes)
-    new_pages += text_pages(paired.after, change.added, with_footnotes)
-    if not with_footnotes and edits.get(at + 1)?.follows_on == true { continue }
+    old_pages += text_pages(paired.before, change.removed, reading)
+    new_pages += text_pages(paired.after, change.added, reading)
+    if not reading.with_footnotes and edits.get(at + 1)?.follows_on == true { continue }
 
     for (earlier, later) in [
       (old_pages.last(), new_pages.first()),
@@ -83,13 +90,14 @@ fn gaps(paired: Pairing, edits: [Edit], with_footnotes: Bool) -> List<(Int, Int)
   found
 }
 
-fn text_pages(lines: [BookLine], words: [PlacedWord], with_footnotes: Bool) -> List<Int> {
+fn text_pages(lines: [BookLine], words: [PlacedWord], reading: Reading) -> List<Int> {
   words.filter_map(word => {
     line = lines[word.line]
-    if is_text(line, with_footnotes) { some(line.place.page) } else { none }
+    if reading.is_text(line) { some(line.place.page) } else { none }
   })
 }
 
-fn is_text(line: BookLine, with_footnotes: Bool) -> Bool {
-  not line.is_head_or_number and (with_footnotes or line.role is not :footnote)
+fn Reading.is_text(self, line: BookLine) -> Bool {
+  is_head = if @with_lone_heads { line.is_recurring_head } else { line.is_head_or_number }
+  not is_head and (@with_footnotes or line.role is not :footnote)
 }

@@ -54,3 +54,9 @@ test "words that are replaced far off are one correction, even past a footnote t
   expect spans("h;;;_a _b _c;;1|h;;;;;2|h;;p;;;3", "h;;y;_a _x _c;;1|h;;;;;2") == "1-3"
   expect spans("h;;a b p;;;1|h;;;_a _b _c;;2", "h;;a;;;1|h;;b;_a _x _c;;2|h;;y;;;3") == "1-2 1-3"
 }
+
+test "a correction runs on into a title that's taken for a head, and past one that's unchanged" {
+  expect spans("Oil;;a;b|Always open;;c;d", "Oil;;a;b x|Never open;;c;d") == "1-2"
+  expect spans("Oil;;a;b|Open it;;c;d", "Oil;;a;b x|Open it;;y c;d") == "1-2"
+  expect spans("Oil;;a;b|Open it;;c;d", "Oil;;a;b x|Open them;;c;d") == ""
+}

@@ -34,17 +34,24 @@ test "a line that's out of order is a jump, even from a margin" {
   expect found("p q r s;;a;b|;;c;d|;;e;f", ";;a;b|;;c;d|p q r s;;e;f") == "text 1 3, jump 1>3"
 }
 
-test "a head or a page number that changes, slides or is respaced isn't text" {
-  head = each("Pumps and pipe", "~Pumps and pipes", "Pumps~ and pipes", "")
+test "a head or a page number that changes, slides or is respaced isn't text, while it recurs" {
+  (head, ties) = each(
+    ("Pumps and pipes 2", "margin 1 3"),
+    ("~Pumps and pipes", "margin 1 3"),
+    ("Pumps~ and pipes", "margin 1 3"),
+    ("", "margin 1 3"),
+    ("Pumps and pipe", "text 1, margin 3"),
+  )
   expect found(
     "Pumps and pipes;;a;b;;1|Pumps and pipes;;c;d;;2|Pumps and pipes;;e;f;;3",
     "{head};;a;b;;1|Pumps and pipes;;c;d;;2|Pumps and pipes;;e;f;;4",
-  ) == "margin 1 3"
+  ) == ties
 }
 
 test "a head that goes to another page ties nothing" {
-  head = each("p q r s", "p~ q r s", "p q r x")
-  expect found("p q r s;;a;b|;;c;d|p q r s;;e;f", ";;a;b|{head};;c;d|p q r s;;e;f") == "margin 1 2"
+  (head, ties) =
+    each(("p q r s", "margin 1 2"), ("p~ q r s", "margin 1 2"), ("p q r x", "text 2, margin 1"))
+  expect found("p q r s;;a;b|;;c;d|p q r s;;e;f", ";;a;b|{head};;c;d|p q r s;;e;f") == ties
 }
 
 test "a head that moves together with its page's text is still a head" {
@@ -53,8 +60,12 @@ test "a head that moves together with its page's text is still a head" {
 
 test "heads and numbers that only one edition has are told from short paragraphs by recurring" {
   bare = ";;a;b|;;c;d|;;e;f"
-  furnished = each("Pumps;;a;b|Valves;;c;d|Pumps;;e;f", ";;a;b;;1|;;c;d;;2|;;e;f;;3")
-  expect found(bare, furnished) == "margin 1 2 3" and found(furnished, bare) == "margin 1 2 3"
+  (furnished, ties) = each(
+    ("Pumps;;a;b|Pumps;;c;d|Pumps;;e;f", "margin 1 2 3"),
+    ("Pumps;;a;b|Valves;;c;d|Pumps;;e;f", "text 2, margin 1 3"),
+    (";;a;b;;1|;;c;d;;2|;;e;f;;3", "margin 1 2 3"),
+  )
+  expect found(bare, furnished) == ties and found(furnished, bare) == ties
   expect found(bare, ";;a;b;;So far|;;c;d|;;e;f;;The end") == "text 1 3"
   expect found("a;b;;the end", "x;a;b;;the finish") == "text 1"
 }
