@@ -252,6 +252,18 @@ test "a line that now ends inside a range, or between two letters, has only refl
     == ["Page 1: text only moved", "lines 1-3 reflowed"]
 }
 
+test "an exponent that's raised by half its line's size belongs to its letter" {
+  expect explained(";E = m^↑2 c", ";E = m c^↑2")
+    == ["Page 1: words changed", `line 1: "m2 c" became "m c2"`]
+}
+
+test "a footnote's mark that's raised that far reflows with its word" {
+  expect explained(
+    ";the pump moves water^↑1;up to the tank",
+    ";the pump moves;water^↑1 up to the tank",
+  ) == ["Page 1: text only moved", "lines 1-2 reflowed"]
+}
+
 fn costed(old_text: Str, new_text: Str) -> List<Text> {
   (before, after) = (resolved(old_text), resolved(new_text))
   plan = sheets.plan(before, after, 1)

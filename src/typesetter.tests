@@ -49,8 +49,9 @@ fn command(byte: u8, operand: u64) -> List<u8> {
 
 // Sets each text as a line of Roman 10, with 12 between baselines and 4 between words. An empty
 // text leaves a gap. Until the word ends, `/` switches to Italic, `^` to a superscript and `_` to a
-// subscript, and `*` raises it by 3. `~` is one more unit of space, and `<` is one less. `´` goes
-// over the next letter, and `\` prints a slash. `$` is a large symbol, set below the baseline.
+// subscript, and `*` raises it by 3 and `↑` by 1. `~` is one more unit of space, and `<` is one
+// less. `´` goes over the next letter, and `\` prints a slash. `$` is a large symbol, set below the
+// baseline.
 pub fn page_of(lines: [Str]) -> List<u8> {
   var out = List<u8>()
   for line in lines {
@@ -73,6 +74,7 @@ fn word_of(word: Str) -> List<u8> {
       '$' => out += select(4) + down(2) + set(letter) + down(-2)
       '´' => out += put(letter)
       '*' => (out, drop) = (out + down(-3), drop - 3)
+      '↑' => (out, drop) = (out + down(-1), drop - 1)
       '^' | '_' => {
         step = if letter == '^' { -4 } else { 2 }
         out += select(2) + down(step)
