@@ -47,6 +47,51 @@ test "every mark is in exactly one line" (steps: List<(i8, i8, Bool)>) {
   expect lines_in(commands).flat_map(line => line.glyphs.map(glyph => glyph.mark)).sorted() == marks
 }
 
+type SmallSize = Int where 1 <= it <= 19
+type Offset = Int where -10 <= it <= 10
+data Script { is_on_second_line: Bool, size: SmallSize, offset: Offset }
+
+// Each font's number is its size.
+fn lines_of_marks(marks: [(Char, Int, Int)]) -> List<Line> {
+  var commands = List<u8>()
+  for (letter, size, y) in marks {
+    commands += select(u64(size)) + down(y) + put(letter) + down(-y) + right(20)
+  }
+
+  fonts = List.filled_by(20, at => font(u64(at + 1), "Roman", u32(at + 1))).join([])
+  find(resolve(font_table.read_table(fonts), commands))
+}
+
+test "smaller type is in a line exactly when it's near it, or is within half its size" {
+  (size, offset) = (each(1..20), each(-20..=20))
+  is_near = 4 * offset.abs() < 3 * size
+  is_script = size >= 10 and offset.abs() <= 10
+  expect lines_of_marks([('a', 20, 0), ('2', size, offset)]).map(line => line.baseline)
+    == if is_near or is_script { [0] } else { [0, offset].sorted() }
+}
+
+test "a script belongs to its line, whatever other small type is around it" (
+  scripts: List<Script>,
+) {
+  var marks: List<(Char, Int, Int)> = [('a', 20, 0), ('b', 20, 40)]
+  for script in scripts {
+    marks.push(
+      (
+        if script.is_on_second_line { 'B' } else { 'A' },
+        script.size,
+        script.offset + (if script.is_on_second_line { 40 } else { 0 }),
+      )
+    )
+  }
+
+  for line in lines_of_marks(marks) {
+    for glyph in line.glyphs {
+      if glyph.mark.face.size < 10 { continue }
+      expect line.baseline == if glyph.mark.letter is 'a' | 'A' { 0 } else { 40 }
+    }
+  }
+}
+
 test "a line with very many baselines is found quickly" {
   commands = select(0) + (put('a') + down(1)).repeat(100_000)
   found = find(resolve(font_table.read_table(font(0, "Huge", 1 << 30)), commands))
