@@ -30,7 +30,7 @@ None.
 - If `--out` is a link, the copy goes beside the link. A link that has the ".old" name is itself replaced, and what it led to is left alone.
 - Standard output and standard error count as devices, even if they're sent to a file. So does another descriptor, such as /dev/fd/3, while its file is empty. If it isn't, that file can't be kept.
 - Runs whose `--out` is in the same folder take turns at saving, unless that folder can't be locked.
-- A line is the marks on one baseline, with any that are nearer to it than three quarters of the smaller type's size. Its baseline is that of its largest letters or digits, since a symbol may stand off it. Columns side by side are read as one line. Running heads and page numbers count as lines.
+- A line is the marks on one baseline, with any that are nearer to it than three quarters of the smaller type's size. Smaller type also belongs to it if it's at least half the line's size, and is off its baseline by at most half the line's size. If that fits two lines, it goes with the larger, or else the lower. A line's baseline is that of its largest letters or digits, since a symbol may stand off it. Columns side by side are read as one line. Running heads and page numbers count as lines.
 - A gap of a sixth of the font's size or more ends a word. Punctuation is part of its word.
 - A word has changed if its letters, their fonts or their height above the baseline have, or which of them are printed over each other, as an accent and its letter are. Other spacing, or a typesetter's hyphen at the end of a line, only makes its line "reflowed".
 - A hyphen, a dash or a slash at the end of a line may be inside a word or end one, and is read whichever way matches the other edition. So "10-" above "20" matches "10-20" and "10- 20". If no way does, both parts are quoted, unless the first stands before a space in the other edition.

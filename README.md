@@ -79,6 +79,7 @@ The limits below only affect how a page's change is explained. Its sheet is rema
 
 - A hyphen that ends a line between two letters may be the typesetter's, and the pages can't settle it. So if "resign" is corrected to "re-sign", and the line now ends at that hyphen, the text has "only moved". Such breaks aren't listed. Beside a digit or a sign, only a soft hyphen can be the typesetter's.
 - A space that's added or cut after a hyphen, a dash or a slash can't be seen if a line ends there.
+- An exponent or a footnote's mark that's under half its line's size, or is raised by more than half of it, may be read as a line of its own. It has then "only moved" if it's put on another letter, and is removed and added if its word reflows.
 - Small type that ends a page is taken for a footnote. So a listing in small type has "only moved" if it's put at the foot of the next page, or of a far one when every line between has reflowed.
 - Text that only reflows may be reported as changed or out of order if it's in columns, has heads or footers of two lines, is broken inside a ligature such as "ffi", or is in a script without spaces.
 

@@ -26,7 +26,14 @@ pub fn find(page: Page) -> List<Line> {
   glyphs.dedup_by(glyph => glyph.mark)
 
   rows = glyphs.chunks_by(glyph => glyph.mark.y).map(row_of)
-  var lines = List<Line>(), start = 0
+  mains = with_scripts(rows, nearby_mains(rows))
+  indexes = List.filled_by(rows.size, at => at).sorted_by(at => mains[at])
+  indexes.chunks_by(at => mains[at]).map(line => line_of(line.map(at => rows[at])))
+}
+
+// Groups the rows that are near each other. Returns, for each row, the main one of its group.
+fn nearby_mains(rows: [Row]) -> List<Int> {
+  var mains = List<Int>(), start = 0
   while start < rows.size {
     // A line's rows are measured from the one with the largest type, and then the most letters.
     var main = rows[start], end = start + 1
@@ -35,11 +42,33 @@ pub fn find(page: Page) -> List<Line> {
       end += 1
     }
 
-    lines.push(line_of(rows[start..end]))
+    mains.grow_to(end, start + find_main(rows[start..end]))
     start = end
   }
 
-  lines
+  mains
+}
+
+// Gives each line its scripts: smaller type that's at least half its size, and is off its baseline
+// by at most half its size. One that's midway between two lines is taken to be raised. Any other
+// row stays with the main one of its group, wherever that goes.
+fn with_scripts(rows: [Row], mains: [Int]) -> List<Int> {
+  var hosts = List.filled<Int?>(rows.size, none)
+  for host in Set.of(mains).keys().sorted_by(at => (-rows[at].size, -at)) {
+    if hosts[host] is not none { continue }
+    hosts[host] = host
+    Row { y, size, .. } = rows[host]
+    for step in [-1, 1] {
+      var at = host + step
+      while rows.get(at) is some(row) and 2 * (row.y - y).abs() <= size {
+        if mains[at] == at and row.size >= size { break }  // This is another line.
+        if hosts[at] is none and row.size < size <= 2 * row.size { hosts[at] = host }
+        at += step
+      }
+    }
+  }
+
+  List.filled_by(rows.size, at => hosts[at] else hosts[mains[at]] else panic("a main has a host"))
 }
 
 fn row_of(glyphs: [Glyph]) -> Row {
@@ -48,15 +77,19 @@ fn row_of(glyphs: [Glyph]) -> Row {
   Row { y: glyphs[0].mark.y, size, glyphs }
 }
 
-// Superscripts and subscripts are off the baseline by less than their own size.
+// Most superscripts and subscripts are off the baseline by less than their own size.
 fn is_on_same_line(above: Row, below: Row) -> Bool {
   4 * (below.y - above.y) < 3 * min(above.size, below.size)
 }
 
 // A large symbol, such as a sum sign, often stands off the baseline. So text comes before size.
+fn find_main(rows: [Row]) -> Int {
+  rows.find_max_by(row => (row.has_text(), row.size, row.glyphs.size))
+    else panic("a line has a row")
+}
+
 fn line_of(rows: [Row]) -> Line {
-  main =
-    rows.max_by(row => (row.has_text(), row.size, row.glyphs.size)) else panic("a line has a row")
+  main = rows[find_main(rows)]
   var glyphs = List<Glyph>()
   for row in rows { glyphs.extend(row.glyphs) }
   glyphs.sort_by(glyph => glyph.mark.x)

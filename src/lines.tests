@@ -73,13 +73,13 @@ test "smaller type is in a line exactly when it's near it, or is within half its
 test "a script belongs to its line, whatever other small type is around it" (
   scripts: List<Script>,
 ) {
-  var marks: List<(Char, Int, Int)> = [('a', 20, 0), ('b', 20, 40)]
+  var marks: List<(Char, Int, Int)> = [('a', 20, 0), ('b', 20, 24)]
   for script in scripts {
     marks.push(
       (
         if script.is_on_second_line { 'B' } else { 'A' },
         script.size,
-        script.offset + (if script.is_on_second_line { 40 } else { 0 }),
+        script.offset + (if script.is_on_second_line { 24 } else { 0 }),
       )
     )
   }
@@ -87,9 +87,14 @@ test "a script belongs to its line, whatever other small type is around it" (
   for line in lines_of_marks(marks) {
     for glyph in line.glyphs {
       if glyph.mark.face.size < 10 { continue }
-      expect line.baseline == if glyph.mark.letter is 'a' | 'A' { 0 } else { 40 }
+      expect line.baseline == if glyph.mark.letter is 'a' | 'A' { 0 } else { 24 }
     }
   }
+}
+
+test "a script that's midway between two lines goes with the lower one" {
+  lines = lines_of_marks([('a', 10, 0), ('b', 10, 10), ('2', 6, 5)])
+  expect lines.map(line => line.glyphs.size) == [1, 2]
 }
 
 test "a line with very many baselines is found quickly" {
