@@ -1,3 +1,4 @@
+import random
 import ./report
 import ./sheets
 import ./typesetter { resolved }
@@ -266,6 +267,68 @@ test "one correction is all that's reported, however often the text repeats itse
   (removed, added) = reported_words(changes)
   expect body_letters(removed) == ""
   expect body_letters(added) == if position is none { "" } else { "FIXED" }
+  expect changes.moves.all(move => move.is_in_order)
+}
+
+// Draws words as a language has them, with a few that are far commoner than the rest.
+fn prose(edit rng: random.Rng, count: Int, vocabulary: Int) -> List<Text> {
+  List.filled_by(count, _ => "w{rng.below(1 + rng.below(1 + rng.below(vocabulary)))}")
+}
+
+table Length | words: Int {
+  nothing    | 0
+  sentence   | 12
+  section    | 200
+  chapter    | 900
+}
+
+table Language | vocabulary: Int {
+  rich         | 3000
+  poor         | 100
+  tiny         | 5
+}
+
+// Its ends are words of their own, so there's no doubt where it begins.
+fn passage(edit rng: random.Rng, name: Str, length: Length, language: Language) -> List<Text> {
+  if length is :nothing { return [] }
+  ["({name}"] + prose(edit rng, length.words, language.vocabulary) + ["{name})"]
+}
+
+fn expect_a_page_at_a_time(phrases: [Phrase], words: [Text]) {
+  text = phrases.filter(phrase => not words_in(phrase).all(is_furniture))
+  expect text.flat_map(words_in) == words
+  expect Set.of(text.map(phrase => phrase.place.page)).size == text.size
+}
+
+test "an addition and a cut are just their words, however long they are" (
+  seed: u16,
+  language: Language,
+  lengths: (Length, Length),
+  is_cut_first: Bool,
+  narrowing: Depth,
+) {
+  var rng = random.new(u64(seed))
+  added = passage(edit rng, "add", lengths.0, language)
+  cut = passage(edit rng, "cut", lengths.1, language)
+  [start, middle, end] = [rng.below(50), 300, rng.below(50)].map(
+    count => prose(edit rng, count, language.vocabulary)
+  ) else panic("there are three")
+
+  (old_words, new_words) = if is_cut_first {
+    (start + cut + middle + end, start + middle + added + end)
+  } else {
+    (start + middle + cut + end, start + added + middle + end)
+  }
+
+  layout = Layout { measure: 30, depth: 6, hyphenates: false }
+  changes = changes_between(
+    typeset(old_words, layout),
+    typeset(new_words, Layout { ..layout, measure: 31 - narrowing }),
+  )
+
+  (old_phrases, new_phrases) = reported_phrases(changes)
+  expect_a_page_at_a_time(old_phrases, cut)
+  expect_a_page_at_a_time(new_phrases, added)
   expect changes.moves.all(move => move.is_in_order)
 }
 
