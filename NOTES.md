@@ -17,6 +17,7 @@ None.
 11. `costs` lists every changed word that `compare` reports, unless each line that holds it, old and new, recurs. It lists every line that's out of order.
 12. However a run ends, what the `--out` file held before it is still there in full, under that name or with ".old" added.
 13. Keeping the earlier file changes neither the report nor the replacements of a run that succeeds.
+14. If I only add text in one place, or only cut it, no other text is reported as changed or out of order, apart from the limits in README.md.
 
 ## Other rules
 - A letter that's struck twice in the same place is one mark.
@@ -44,6 +45,7 @@ None.
 - Text may flow past heads, page numbers and footnotes. Whole lines that pass any other line, such as a caption, are "out of order". Single words that do are reported as removed and added, and so is a lone line of fewer than four words.
 - A footnote's line that changes pages is "out of order" if it passes lines on any page but the one that it goes down to, or comes up from.
 - Two lines that look alike aren't taken for the same text if the words around them say otherwise, and fewer words then differ. The choice is made once for all such lines in the book.
+- An addition or a cut is reported as just its own words, a page at a time, however long it is. Long runs of unchanged words count for more than scattered ones that match by chance. If it begins or ends as its neighbor does, it's taken to be whole lines where it can be.
 - Footnotes that have changed are compared apart from the text around them, if fewer words then differ. One that changes, and also moves to another page past an unchanged line, is reported as removed and added. So is a footnote's word that passes an unchanged line of a footnote.
 - A word that changes and lands on another page is reported on both pages.
 - For `costs`, a line that only one edition sets apart may be a short paragraph, so it's text. It's a head or a page number after all if a line on its baseline recurs, or if the other edition has nothing on its page. Changed words that are partly text are a correction.

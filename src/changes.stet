@@ -46,24 +46,26 @@ pub fn find(before: [Page], after: [Page], changed_pages: [Int]) -> Changes {
   paired = pairing.pair_lines(before, after, changed_pages)
   trusting = explain(paired)
   doubted = coincidences.find(paired)
-  if doubted.is_empty() { return trusting }
+  if doubted.is_empty() { return trusting.changes }
 
   // Among repeated words, a pair may be right after all. So it's only parted if less then differs.
   wary = explain(paired.without(doubted))
-  if wary.extent() < trusting.extent() { wary } else { trusting }
+  if wary.extent() < trusting.extent() { wary.changes } else { trusting.changes }
 }
 
-// How many words have changed, and how many lines are out of order.
-fn Changes.extent(self) -> (Int, Int) {
-  word_count = @words.sum(change => match change {
-    :replaced(was, now) => was.words.size + now.words.size
-    :removed(phrase) | :added(phrase) => phrase.words.size
-  })
+// One account of the changes, and the edits that it's made from.
+data Explanation { changes: Changes, edits: List<Edit> }
 
-  (word_count, @moves.sum(move => if move.is_in_order { 0 } else { move.line_count }))
+// How many words have changed, how many lines are out of order, and how many edits there are.
+fn Explanation.extent(self) -> (Int, Int, Int) {
+  (
+    @edits.sum(change => change.removed.size + change.added.size),
+    @changes.moves.sum(move => if move.is_in_order { 0 } else { move.line_count }),
+    @edits.size,
+  )
 }
 
-fn explain(paired: Pairing) -> Changes {
+fn explain(paired: Pairing) -> Explanation {
   followed = flow.follow(paired)
   var changes = Changes {}, pairs = followed.pairs, edits = List<Edit>()
   for passage in followed.passages {
@@ -76,7 +78,7 @@ fn explain(paired: Pairing) -> Changes {
   for (first, last) in run_ons.find(paired, edits) { changes.ties.add_span(first, last) }
   pairs.sort_by(pair => pair.new_index)
   for pair in pairs { changes.add_move(paired, pair) }
-  changes
+  Explanation { changes, edits }
 }
 
 fn Changes.add_edit(edit self, paired: Pairing, change: Edit) {

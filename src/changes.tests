@@ -288,10 +288,12 @@ table Language | vocabulary: Int {
   tiny         | 5
 }
 
-// Its ends are words of their own, so there's no doubt where it begins.
+// Its ends are words of its own, so there's no doubt where it begins. So is one in each line, since
+// a line that's both cut and added is rightly said to have moved.
 fn passage(edit rng: random.Rng, name: Str, length: Length, language: Language) -> List<Text> {
   if length is :nothing { return [] }
-  ["({name}"] + prose(edit rng, length.words, language.vocabulary) + ["{name})"]
+  words = prose(edit rng, length.words, language.vocabulary)
+  words.chunks(4).map(part => [copy name] + part).join([]) + [copy name]
 }
 
 fn expect_a_page_at_a_time(phrases: [Phrase], words: [Text]) {

@@ -1,6 +1,6 @@
 // Compares a passage word by word, whatever its line breaks, hyphenation and spacing.
-import diff
 import unicode
+import ./alignment
 import ./flow { Passage }
 import ./lines { Letter, Word }
 import ./pairing { BookLine, Pairing }
@@ -81,22 +81,40 @@ fn Comparison.add_matches(
   after: [Token],
   add_unmatched: fn(edit Comparison, Unmatched),
 ) {
-  var pending = Unmatched {}
-  for change in diff.items(before.map(token => token.key()), after.map(token => token.key())) {
-    match change {
-      :removed(at) => pending.before += before[at].parts
-      :added(at) => pending.after += after[at].parts
-      :same(old_at, new_at) => if before[old_at].may_have_reflowed_to(after[new_at]) {
-        add_unmatched(edit self, replace(edit pending, Unmatched {}))
-        @keep(before[old_at], after[new_at])
-      } else {
-        pending.before += before[old_at].parts
-        pending.after += after[new_at].parts
-      }
+  // A paragraph that's added may begin with the same word as the next. Its line breaks settle that.
+  gaps = alignment.gaps(before.map(token => token.key()), after.map(token => token.key()), gap => {
+    [gap.old_start, gap.old_end].all(at => is_between_lines(before, at))
+      and [gap.new_start, gap.new_end].all(at => is_between_lines(after, at))
+  })
+
+  var pending = Unmatched {}, old_at = 0, new_at = 0, next = 0
+  while old_at < before.size or new_at < after.size {
+    if gaps.get(next) is some(gap) and gap.old_start == old_at {
+      pending.add(before[old_at..gap.old_end], after[new_at..gap.new_end])
+      (old_at, new_at, next) = (gap.old_end, gap.new_end, next + 1)
+      continue
     }
+
+    if before[old_at].may_have_reflowed_to(after[new_at]) {
+      add_unmatched(edit self, replace(edit pending, Unmatched {}))
+      @keep(before[old_at], after[new_at])
+    } else {
+      pending.add(before[old_at..=old_at], after[new_at..=new_at])
+    }
+
+    (old_at, new_at) = (old_at + 1, new_at + 1)
   }
 
   add_unmatched(edit self, pending)
+}
+
+fn is_between_lines(tokens: [Token], at: Int) -> Bool {
+  at == tokens.size or tokens[at].parts[0].placed.starts_line
+}
+
+fn Unmatched.add(edit self, before: [Token], after: [Token]) {
+  for token in before { @before += token.parts }
+  for token in after { @after += token.parts }
 }
 
 // Every part of each token is recorded, so that no line is left unexplained.

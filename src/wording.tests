@@ -17,6 +17,15 @@ test "changed, added and removed words are found" {
   expect edits("", "a b") == ">a b"
 }
 
+test "a paragraph that's added or cut is quoted whole, though it begins or ends as its neighbor" {
+  (short, long) = each(
+    ("go on now;the end is near", "go on;now;the oil;the end is;near"),
+    ("go on now;the end is near", "go on;now;oil it now;the end is;near"),
+  )
+  added = long.split(';').get(2) else panic("it has five lines")
+  expect edits(short, long) == ">{added}" and edits(long, short) == "{added}>"
+}
+
 test "other line breaks, page breaks and spacing change no word" {
   expect edits("a b c;d e", each("a b;c d e", "a~ b~ c;d e", "a b|c d e")) == ""
 }

@@ -1,0 +1,175 @@
+// Finds where two lists of words differ. A plain diff looks for the fewest changes, so it may find
+// the words that follow a long addition scattered through it. It also cuts corners once there are
+// many changes. So its answer is weighed against one that's built on the long runs that both share.
+import diff
+
+// A stretch of each list that has no match in the other. One of the two may be empty.
+pub data Gap { old_start: Int, old_end: Int, new_start: Int, new_end: Int }
+
+// The lengths of the runs that are looked for, from the surest down.
+const run_lengths: List<Int> = [32, 8, 3]
+
+// Each gap counts as this many changed words, since a word or two may match by chance.
+const gap_cost = 4
+
+// It takes this many more gaps to show that a diff with fewer changed words owes that to chance.
+const scattered_gaps = 10
+
+// Returns the gaps in order. The words between them are the same in both lists. If an addition or a
+// cut could stand in several places, it's put in one that `is_preferred`.
+pub fn gaps<T: Key + Copy + Owned>(
+  take before: List<T>,
+  take after: List<T>,
+  is_preferred: fn(Gap) -> Bool,
+) -> List<Gap> {
+  var ids = Map<T, Int>()
+  texts = Texts { before: ids_of(before, edit ids), after: ids_of(after, edit ids) }
+  whole = Gap { old_start: 0, old_end: texts.before.size, new_start: 0, new_end: texts.after.size }
+
+  plain = texts.diffed(whole)
+  built = texts.between_runs(whole, run_lengths)
+  var found = if is_better(built, plain) { built } else { plain }
+  for at in 0..found.size {
+    first = found.get(at - 1)?.old_end else 0
+    last = found.get(at + 1)?.old_start else whole.old_end
+    found[at] = texts.settled(found[at], first, last, is_preferred)
+  }
+
+  found
+}
+
+fn ids_of<T: Key + Copy + Owned>(take words: List<T>, edit ids: Map<T, Int>) -> List<Int> {
+  var found = List<Int>()
+  for word in take words {
+    unused_id = ids.size
+    found.push(ids.get_or_insert(word, unused_id))
+  }
+
+  found
+}
+
+fn is_better(built: [Gap], plain: [Gap]) -> Bool {
+  extra_words = word_count(built) - word_count(plain)
+  gaps_saved = plain.size - built.size
+  extra_words < gap_cost * gaps_saved and (extra_words <= 0 or gaps_saved >= scattered_gaps)
+}
+
+fn word_count(found: [Gap]) -> Int { found.sum(gap => gap.old_size() + gap.new_size()) }
+
+fn Gap.old_size(self) -> Int { @old_end - @old_start }
+fn Gap.new_size(self) -> Int { @new_end - @new_start }
+
+// Words that are alike have the same number.
+data Texts { before: List<Int>, after: List<Int> }
+
+fn Texts.diffed(self, part: Gap) -> List<Gap> {
+  changes = diff.items(@before[part.old_start..part.old_end], @after[part.new_start..part.new_end])
+  var found = List<Gap>(), old_at = part.old_start, new_at = part.new_start
+  for run in changes.chunks_by(change => change is :same(_, _)) {
+    (old_start, new_start) = (old_at, new_at)
+    old_at += run.count(change => change is not :added(_))
+    new_at += run.count(change => change is not :removed(_))
+    if run[0] is not :same(_, _) {
+      found.push(Gap { old_start, old_end: old_at, new_start, new_end: new_at })
+    }
+  }
+
+  found
+}
+
+// Matches the runs of the first length, and then looks for shorter ones in what's left.
+fn Texts.between_runs(self, part: Gap, lengths: [Int]) -> List<Gap> {
+  var rest = @trimmed(part)
+  if rest.old_size() == 0 and rest.new_size() == 0 { return [] }
+  if rest.old_size() == 0 or rest.new_size() == 0 { return [rest] }
+  length = lengths.first() else return @diffed(rest)
+
+  var found = List<Gap>()
+  for (old_at, new_at) in @shared_runs(rest, length) {
+    if old_at < rest.old_start or new_at < rest.new_start { continue }
+    found += @between_runs(Gap { ..rest, old_end: old_at, new_end: new_at }, lengths[1..])
+    rest = @past_matches(Gap { ..rest, old_start: old_at, new_start: new_at })
+  }
+
+  found + @between_runs(rest, lengths[1..])
+}
+
+fn Texts.past_matches(self, part: Gap) -> Gap {
+  var rest = part
+  while min(rest.old_size(), rest.new_size()) > 0
+      and @before[rest.old_start] == @after[rest.new_start] {
+    rest.old_start += 1
+    rest.new_start += 1
+  }
+
+  rest
+}
+
+fn Texts.trimmed(self, part: Gap) -> Gap {
+  var rest = @past_matches(part)
+  while min(rest.old_size(), rest.new_size()) > 0
+      and @before[rest.old_end - 1] == @after[rest.new_end - 1] {
+    rest.old_end -= 1
+    rest.new_end -= 1
+  }
+
+  rest
+}
+
+// Returns where the runs start that each side has just once, as many as keep their order.
+fn Texts.shared_runs(self, part: Gap, length: Int) -> List<(Int, Int)> {
+  old_runs = lone_runs(@before[part.old_start..part.old_end], length)
+  var shared = List<(Int, Int)>()
+  for hash, new_start in lone_runs(@after[part.new_start..part.new_end], length) {
+    if new_start is some(new_at) and old_runs.get(hash) is some(some(old_at)) {
+      shared.push((part.old_start + old_at, part.new_start + new_at))
+    }
+  }
+
+  old_starts = shared.map(starts => starts.0)
+  diff.items(old_starts.sorted(), old_starts).filter_map(change => {
+    if change is :same(_, at) { some(shared[at]) } else { none }
+  })
+}
+
+// Gives where each run starts, or none if it's there twice. A hash will do for a run, since its
+// words are compared before they're matched.
+fn lone_runs(words: [Int], length: Int) -> Map<u64, Int?> {
+  var starts = Map<u64, Int?>()
+  for start in 0..=words.size - length {
+    var hash: u64 = 0
+    for word in words[start..start + length] { hash = (hash +% u64(word)) *% 0x9e37_79b9_7f4a_7c15 }
+    starts[hash] = if starts.has(hash) { none } else { some(start) }
+  }
+
+  starts
+}
+
+// An addition that ends as the text before it does could as well begin earlier, and so on. It stays
+// between the old list's words `first` and `last`.
+fn Texts.settled(self, gap: Gap, first: Int, last: Int, is_preferred: fn(Gap) -> Bool) -> Gap {
+  if min(gap.old_size(), gap.new_size()) > 0 or is_preferred(gap) { return gap }
+
+  var slid = gap
+  while slid.old_start > first and @before[slid.old_end - 1] == @after[slid.new_end - 1] {
+    slid = slid.moved(-1)
+    if is_preferred(slid) { return slid }
+  }
+
+  slid = gap
+  while slid.old_end < last and @before[slid.old_start] == @after[slid.new_start] {
+    slid = slid.moved(1)
+    if is_preferred(slid) { return slid }
+  }
+
+  gap
+}
+
+fn Gap.moved(self, by: Int) -> Gap {
+  Gap {
+    old_start: @old_start + by,
+    old_end: @old_end + by,
+    new_start: @new_start + by,
+    new_end: @new_end + by,
+  }
+}

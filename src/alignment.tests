@@ -1,0 +1,31 @@
+type Word = Int where 0 <= it <= 3
+
+test "the words between the gaps are the same in both lists" (
+  before: List<Word>,
+  splices: List<(u8, Word, List<Word>)>,
+  preferred: u8,
+) {
+  var after = copy before
+  for (position, cut, added) in splices.first_items(3) {
+    at = Int(position) % (after.size + 1)
+    after = after[..at] + added + after[min(at + cut, after.size)..]
+  }
+
+  var rebuilt = List<Word>(), old_at = 0
+  for gap in gaps(before, after, gap => gap.old_start % 3 == Int(preferred) % 3) {
+    rebuilt.extend(before[old_at..gap.old_start])
+    expect rebuilt.size == gap.new_start and gap.old_size() + gap.new_size() > 0
+    rebuilt.extend(after[gap.new_start..gap.new_end])
+    old_at = gap.old_end
+  }
+
+  expect rebuilt + before[old_at..] == after
+}
+
+test "a long run that was moved doesn't displace more words that stayed" {
+  moved = List.filled_by(40, at => at)
+  old_table = List.filled_by(200, at => 100 + at)
+  new_table = old_table.map(word => if word % 20 == 0 { -word } else { word })
+  found = gaps(moved + old_table, new_table + moved, _ => false)
+  expect found.sum(gap => gap.old_size()) == 50
+}
