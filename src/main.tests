@@ -876,3 +876,65 @@ test "costs gives a long addition as just its words, a page at a time" with scen
     }
   })
 }
+
+// Gives each page its number, below three lines of text.
+fn numbered(pages: [Str]) -> Text {
+  List.filled_by(pages.size, at => "{pages[at]};;;;{at + 1}").join("|")
+}
+
+test "chapters have only moved, though a notice lands where another was" with scenarios {
+  notice = "This page is intentionally left blank;;"
+  added: List<Str> = [
+    "wear thick gloves;tie back your hair;lock every gate",
+    "warn the whole crew;check each fuse;lift with care",
+  ]
+  kept: List<Str> = [
+    "choose a pump;by its lift;and by its flow",
+    notice,
+    "open the valve;start the motor;watch the gauge",
+    notice,
+    "stop at noon;drain the casing;wipe it dry",
+    "keep a log;of each run;for one year",
+  ]
+
+  with_editions(numbered(kept), numbered(added + kept), () => {
+    expect run_command("costs old new -p 2") == CommandResult {
+      stdout: """
+        Disturbance 1 (pages 1-3, 5-8) needs 4 sheets, 4 for it alone
+          page 1, lines 1-3: added "wear thick gloves tie back your hair lock every gate"
+          page 2, lines 1-3: added "warn the whole crew check each fuse lift with care"
+          heads or page numbers differ on pages 7-8
+
+        The book had 6 pages, and now has 8.
+        7 pages look different: 1-3, 5-8.
+        Remake 4 of 4 sheets:
+          sheet 1, pages 1-2, for disturbance 1
+          sheet 2, pages 3-4, for disturbance 1
+          sheet 3, pages 5-6, for disturbance 1
+          sheet 4, pages 7-8, for disturbance 1
+
+        """,
+    }
+
+    expect run_command("costs new old -p 2") == CommandResult {
+      stdout: """
+        Disturbance 1 (pages 1-3, 5-8) needs 3 sheets, 3 for it alone
+          page 1, old lines 1-3: removed "wear thick gloves tie back your hair lock every gate"
+          page 2, old lines 1-3: removed "warn the whole crew check each fuse lift with care"
+          heads or page numbers differ on pages 7-8
+
+        The book had 8 pages, and now has 6.
+        7 pages look different: 1-3, 5-8.
+        Remake 3 of 3 sheets:
+          sheet 1, pages 1-2, for disturbance 1
+          sheet 2, pages 3-4, for disturbance 1
+          sheet 3, pages 5-6, for disturbance 1
+        Drop 1 sheet, past the end of the new edition:
+          sheet 4, pages 7-8
+
+        """,
+    }
+
+    expect not run_command("compare old new").stdout.contains("Page 4")
+  })
+}
