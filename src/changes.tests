@@ -334,6 +334,68 @@ test "an addition and a cut are just their words, however long they are" (
   expect changes.moves.all(move => move.is_in_order)
 }
 
+// `#` stands for a word that's on no other page.
+table Leaf | text: Str {
+  own      | "#a is on this page;#b too;#c"
+  notice   | "This page is left blank;;"
+  warned   | "#a is on this page;turn off the power;#b"
+  short    | "Notes;;"
+  form     | "Name;Date;Signed"
+}
+
+type Leaves = List<Leaf> where it.size <= 6
+
+// Each chapter begins with a page of its own.
+fn chapter(name: Str, leaves: [Leaf]) -> List<Text> {
+  all = [Leaf.own] + leaves
+  List.filled_by(all.size, at => all[at].text.replace("#", "{name}{at}"))
+}
+
+// Gives the pages heads and numbers. A line that's respaced can't be paired by its looks.
+fn bound(pages: [Text], is_respaced: Bool) -> Text {
+  text = List.filled_by(pages.size, at => "Head;;{pages[at]};;#{at + 1}").join("|")
+  if is_respaced { text.replace(" on ", " on~ ") } else { text }
+}
+
+// The phrases are the pages of `text`, which begins on page `first`, but for any that look the
+// same.
+fn expect_pages_of(phrases: [Phrase], text: [Text], first: Int, changed: [Int]) {
+  var pages = List<(Int, Text)>()
+  for at, page in text {
+    words = page.replace(";", " ").words().list().join(" ")
+    if changed.has(first + at) { pages.push((first + at, words)) }
+  }
+
+  quoted = phrases.filter(phrase => not words_in(phrase).all(is_furniture))
+  expect quoted.map(phrase => (phrase.place.page, words_in(phrase).join(" "))) == pages
+}
+
+test "a chapter that's added or cut changes no other, whatever lines the book repeats" (
+  leaves: [Leaves; 4],
+  has_cut: Bool,
+  is_respaced: Bool,
+  is_undone: Bool,
+) {
+  (start, added) = (chapter("start", leaves[0]), chapter("add", leaves[1]))
+  var middle = chapter("middle", leaves[2]), cut = List<Text>()
+  if has_cut {
+    middle += chapter("far", List.filled(8, Leaf.own))
+    cut = chapter("cut", leaves[3])
+  }
+
+  end = chapter("end", Leaf.all)
+  one = resolved(bound(start + middle + cut + end, false))
+  other = resolved(bound(start + added + middle + end, is_respaced))
+  changed = sheets.plan(one, other, 1).changed_pages
+  changes = if is_undone { find(other, one, changed) } else { find(one, other, changed) }
+  expect changes.moves.all(move => move.is_in_order)
+
+  var (in_one, in_other) = reported_phrases(changes)
+  if is_undone { swap(edit in_one, edit in_other) }
+  expect_pages_of(in_one, cut, start.size + middle.size, changed)
+  expect_pages_of(in_other, added, start.size, changed)
+}
+
 // Words that are easily taken for one another, or for the running head. There's no "xray", since no
 // reader could tell whether "x-" above "ray" was that or "x-ray".
 table Tricky | text: Str {
