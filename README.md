@@ -130,6 +130,7 @@ The proofs start once the command line has been turned into file names and a she
 - That a hyphen put in or taken out beside a digit or a sign is a changed word. Letters, accents, digits and signs are tried on both sides of a break.
 - That text which only reflows has no changed words, even if it repeats itself or is widely spaced, or flows past long or renumbered footnotes, breaks at a word's own hyphen or dash, or goes onto a page that only one edition has.
 - That an addition or a cut of any length is reported as just its own words, even if every line reflows, or the book has one of each.
+- That adding or cutting a chapter puts nothing out of order, whatever lines or pages the book repeats.
 - Finding lines, words, heads and footnotes, and the wording of the report. These go by spacing, so an odd layout can make them wrong (see the limits above), but they have no say in which sheets are remade.
 - Which pages make up a disturbance. That's checked against a plain model of the four rules, and against what was really done to drawn books.
 - That `costs` lists every changed word that `compare` reports, unless its lines recur, and every line that's out of order. Also that it prints the same sheets to remake. Its counts and the order of its disturbances are only tested too.

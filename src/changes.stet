@@ -45,50 +45,97 @@ pub data Changes {
 pub fn find(before: [Page], after: [Page], changed_pages: [Int]) -> Changes {
   paired = pairing.pair_lines(before, after, changed_pages)
   trusting = explain(paired)
-  doubted = coincidences.find(paired)
-  if doubted.is_empty() { return trusting.changes }
 
-  // Among repeated words, a pair may be right after all. So it's only parted if less then differs.
+  // Text may have flowed through a page that looks the same, if the book repeats that page.
+  flowing = reconsider(paired, trusting, coincidences.repeated_pages(paired))
+  if not flowing.has_unseen_words { return flowing.changes }
+
+  // The report says nothing of such a page. So it's only taken to be part of an addition or a cut
+  // if other text would seem to have changed otherwise.
+  fixed = reconsider(paired, trusting, Set())
+  is_needed = not flowing.hides_a_correction and flowing.word_count < fixed.word_count
+  if is_needed { flowing.changes } else { fixed.changes }
+}
+
+// Among repeated words, a pair may be right after all. So it's only parted if less then differs.
+fn reconsider(paired: Pairing, trusting: Explanation, passable: Set<Int>) -> Explanation {
+  doubted = coincidences.find(paired, passable)
+  if doubted.is_empty() { return trusting }
   wary = explain(paired.without(doubted))
-  if wary.extent() < trusting.extent() { wary.changes } else { trusting.changes }
+  if wary.extent() < trusting.extent() { wary } else { trusting }
 }
 
-// One account of the changes, and the edits that it's made from.
-data Explanation { changes: Changes, edits: List<Edit> }
-
-// How many words have changed, how many lines are out of order, and how many edits there are.
-fn Explanation.extent(self) -> (Int, Int, Int) {
-  (
-    @edits.sum(change => change.removed.size + change.added.size),
-    @changes.moves.sum(move => if move.is_in_order { 0 } else { move.line_count }),
-    @edits.size,
-  )
+// One account of the changes, and how much it says has changed. Words on pages that look the same
+// are unseen, since the report leaves those pages out.
+data Explanation {
+  changes: Changes = Changes {},
+  word_count: Int = 0,  // a word that's out of order counts twice, as if it was removed and added
+  lines_out_of_order: Int = 0,
+  edit_count: Int = 0,
+  has_unseen_words: Bool = false,
+  hides_a_correction: Bool = false,  // what's left out isn't just whole pages of a longer edit
 }
+
+fn Explanation.extent(self) -> (Int, Int, Int) { (@word_count, @lines_out_of_order, @edit_count) }
 
 fn explain(paired: Pairing) -> Explanation {
   followed = flow.follow(paired)
-  var changes = Changes {}, pairs = followed.pairs, edits = List<Edit>()
+  var found = Explanation {}, pairs = followed.pairs, edits = List<Edit>()
   for passage in followed.passages {
     comparison = wording.compare(paired, passage)
-    for change in comparison.edits { changes.add_edit(paired, change) }
-    pairs += changes.add_reflow(paired, comparison)
+    for change in comparison.edits { found.add_edit(paired, change) }
+    pairs += found.changes.add_reflow(paired, comparison)
     edits += take comparison.edits
   }
 
-  for (first, last) in run_ons.find(paired, edits) { changes.ties.add_span(first, last) }
+  for (first, last) in run_ons.find(paired, edits) { found.changes.ties.add_span(first, last) }
   pairs.sort_by(pair => pair.new_index)
-  for pair in pairs { changes.add_move(paired, pair) }
-  Explanation { changes, edits }
-}
-
-fn Changes.add_edit(edit self, paired: Pairing, change: Edit) {
-  found = word_changes(paired, change)
-  for part in found {
-    (from, to) = part.pages()
-    @ties.add(from, to, is_head_or_number: not part.is_correction())
+  for pair in pairs {
+    found.changes.add_move(paired, pair)
+    if not pair.is_in_order {
+      found.word_count += 2 * paired.after[pair.new_index].line.words().size
+      found.lines_out_of_order += 1
+    }
   }
 
-  @words += found
+  found
+}
+
+fn Explanation.add_edit(edit self, paired: Pairing, change: Edit) {
+  @word_count += change.removed.size + change.added.size
+  @edit_count += 1
+
+  var is_seen = false
+  for part in take word_changes(paired, change) {
+    (from, to) = part.pages()
+    @changes.ties.add(from, to, is_head_or_number: not part.is_correction())
+    are_changed = [from, to].map(page => paired.changed_pages.has(page))
+    if are_changed.has(false) { @has_unseen_words = true }
+    if are_changed.has(true) {
+      is_seen = true
+    } else if not part.is_whole_page(paired) {
+      @hides_a_correction = true
+    }
+
+    @changes.words.push(part)
+  }
+
+  if not is_seen { @hides_a_correction = true }
+}
+
+fn WordChange.is_whole_page(self, paired: Pairing) -> Bool {
+  match self {
+    :replaced(_, _) => false
+    :removed(was) => was.is_whole_page(paired.before)
+    :added(now) => now.is_whole_page(paired.after)
+  }
+}
+
+fn Phrase.is_whole_page(self, lines: [BookLine]) -> Bool {
+  start = lines.partition_point(line => line.place.page < @place.page)
+  end = lines.partition_point(line => line.place.page <= @place.page)
+  text = lines[start..end].filter(line => line.role is not :margin)
+  @words.size >= text.sum(line => line.line.words().size)
 }
 
 fn word_changes(paired: Pairing, change: Edit) -> List<WordChange> {

@@ -208,6 +208,25 @@ test "text that reflows past renumbered footnotes has no changed words" (
 // With so few words, different lines often look alike.
 type Common = a | an | the | cannot
 
+// Each change is reported on those of its pages that look different. One that has none is a whole
+// page, and goes with a change that's reported.
+fn expect_reported(changes: Changes, before: [Page], after: [Page]) {
+  plan = sheets.plan(before, after, 1)
+  text = report.details(plan, changes)
+  for change in changes.words {
+    (from, to) = change.pages()
+    pages = [from, to].filter(page => plan.changed_pages.has(page))
+    expect pages.all(page => text.contains("Page {page + 1}: words changed"))
+    if pages.is_empty() {
+      (:added(phrase) | :removed(phrase)) = change else panic("a page is said to be replaced")
+      expect phrase.line_count == lines.find(after[to]).size - 2  // It has a head and a number.
+      expect phrase.words
+        == lines.find(after[to])[1..=phrase.line_count].flat_map(line => line.words())
+      expect text.contains("words changed")
+    }
+  }
+}
+
 test "no change of wording is passed off as movement" (
   before: List<Common>,
   edits: List<(u8, Common?)>,
@@ -225,10 +244,10 @@ test "no change of wording is passed off as movement" (
 
   (old_words, new_words) = (before.map(word => copy word.name), after.map(word => copy word.name))
   layout = Layout { ..old_layout, hyphenates: false }
-  changes = changes_between(
-    typeset(old_words, layout),
-    typeset(new_words, Layout { ..layout, measure: new_measure }),
-  )
+  old_text = typeset(old_words, layout)
+  new_text = typeset(new_words, Layout { ..layout, measure: new_measure })
+  changes = changes_between(old_text, new_text)
+  expect_reported(changes, resolved(old_text), resolved(new_text))
 
   (removed, added) = reported_words(changes)
   expect (old_words + added).filter(word => not is_furniture(word)).sorted()
@@ -357,13 +376,12 @@ fn bound(pages: [Text], is_respaced: Bool) -> Text {
   if is_respaced { text.replace(" on ", " on~ ") } else { text }
 }
 
-// The phrases are the pages of `text`, which begins on page `first`, but for any that look the
-// same.
-fn expect_pages_of(phrases: [Phrase], text: [Text], first: Int, changed: [Int]) {
+// The phrases are the pages of `text`, which begins on page `first`.
+fn expect_pages_of(phrases: [Phrase], text: [Text], first: Int) {
   var pages = List<(Int, Text)>()
   for at, page in text {
     words = page.replace(";", " ").words().list().join(" ")
-    if changed.has(first + at) { pages.push((first + at, words)) }
+    pages.push((first + at, words))
   }
 
   quoted = phrases.filter(phrase => not words_in(phrase).all(is_furniture))
@@ -392,8 +410,8 @@ test "a chapter that's added or cut changes no other, whatever lines the book re
 
   var (in_one, in_other) = reported_phrases(changes)
   if is_undone { swap(edit in_one, edit in_other) }
-  expect_pages_of(in_one, cut, start.size + middle.size, changed)
-  expect_pages_of(in_other, added, start.size, changed)
+  expect_pages_of(in_one, cut, start.size + middle.size)
+  expect_pages_of(in_other, added, start.size)
 }
 
 // Words that are easily taken for one another, or for the running head. There's no "xray", since no
@@ -516,11 +534,8 @@ test "no change is passed off as movement among hyphens, footnotes and italics" 
   expect_accounted_for(old_body, new_body, changes, are_footnotes: false)
   expect_accounted_for(old_notes, new_notes, changes, are_footnotes: true)
 
+  expect_reported(changes, before, after)
   text = report.details(plan, changes)
-  (removed, added) = reported_phrases(changes)
-  expect (removed + added).all(
-    phrase => text.contains("Page {phrase.place.page + 1}: words changed")
-  )
   expect text.contains("out of order") == changes.moves.any(move => not move.is_in_order)
 }
 

@@ -22,16 +22,17 @@ pub spec fn is_partition(groups: [List<Int>], pages: [Int]) -> Bool {
 pub fn find(changed_pages: [Int], ties: Ties) -> List<List<Int>> {
   claim is_partition(result, changed_pages)
 
-  page_count = (changed_pages.last() else -1) + 1
-  labels = joined(changed_pages, ties).labels(page_count)
+  // Text may have flowed through a page that looks the same.
+  pages = Set.of(changed_pages).union(ties.text_pages).keys().sorted()
+  labels = joined(pages, ties).labels((pages.last() else -1) + 1)
   changed_pages.group_by(page => labels[page]).values()
 }
 
 // Spans may be long, and overlap by the thousand, so they're all followed in one pass.
-fn joined(changed_pages: [Int], ties: Ties) -> UnionFind {
+fn joined(pages: [Int], ties: Ties) -> UnionFind {
   span_ends = furthest_ends(ties.spans)
   var sets = UnionFind.new(), start = 0, end = -1, first_margin_page: Int? = none
-  for page in changed_pages {
+  for page in pages {
     if page <= end {
       _ = sets.union(start, page)
     } else if ties.text_pages.has(page) {

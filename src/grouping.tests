@@ -20,6 +20,11 @@ test "text that passes over pages joins those of them that changed" {
   expect grouped("one;;a;b;c|one|one|one;;d;e", "one;;a;b|two|one|one;;c;d;e") == "[[1, 2, 4]]"
 }
 
+test "text that flows through a page that looks the same joins the pages on each side" {
+  expect grouped("a;p q|p q|b", "a|p q|p q;b") == "[[1, 3]]"
+  expect grouped("a|p q|b|p q|c", "x|y|a|p q|b|p q|c") == "[[1, 2, 3, 5, 6, 7]]"
+}
+
 test "lines that are out of order don't join the pages that they pass" {
   expect grouped("x;p q r s|a teh;b|y", "x|a the;b|y;p q r s") == "[[1, 3], [2]]"
 }

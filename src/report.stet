@@ -40,7 +40,10 @@ pub fn details(plan: Plan, changes: Changes) -> Text {
 
 // Says what each disturbance costs, and lists its corrections.
 pub fn disturbances(found: [Disturbance], changes: Changes) -> Text {
-  by_page = corrections(changes).sorted_by(note => note.place).group_by(note => note.place.page)
+  changed_pages = Set.of(found.flat_map(one => one.pages))
+  by_page = corrections(changes, changed_pages)
+    .sorted_by(note => note.place)
+    .group_by(note => note.place.page)
 
   var text = ""
   for at, one in found {
@@ -67,11 +70,15 @@ pub fn disturbances(found: [Disturbance], changes: Changes) -> Text {
   text
 }
 
-// Returns one note for each correction. If it has two, that's the one for its new page.
-fn corrections(changes: Changes) -> List<Note> {
+// Returns one note for each correction. If it has two, that's the one for its new page, unless that
+// page looks the same.
+fn corrections(changes: Changes, changed_pages: Set<Int>) -> List<Note> {
   var notes = List<Note>()
   for change in changes.words {
-    if change.is_correction() { notes.extend(word_notes(change).last_items(1)) }
+    if not change.is_correction() { continue }
+    notes.extend(
+      word_notes(change).filter(note => changed_pages.has(note.place.page)).last_items(1)
+    )
   }
 
   for move in changes.moves {

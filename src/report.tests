@@ -365,3 +365,27 @@ test "costs lists every changed word, unless each line that holds it recurs" (
       or word_notes(change).any(note => items.has("page {note.place.page + 1}, {note.text}"))
   }
 }
+
+test "a notice that's corrected is listed, though it leaves or reaches a page that looks the same" {
+  (short, long) = ("a;b|left blank|c;d|left bare|e", "x|y|a;b|left bare|c;d|left bare|e")
+  expect costed(short, long).has(`page 2, old line 1: "blank" became "bare", now on page 4`)
+  expect costed(long, short).has(`page 2, line 1: "bare" became "blank", from page 4`)
+}
+
+test "a notice that's all that was added is reported, even if it lands where another was" {
+  expect explained("a|left blank|b", "|left blank|a|left blank|b").has(`line 1: added "left blank"`)
+}
+
+test "lines that jump over a repeated page that looks the same have changed order" {
+  expect explained("x;a;b;c|d|y|d", "x|d|a;b;c;y|d")[0] == "Page 1: lines changed order"
+}
+
+test "a word that's added is reported, even if it lands on a page that looks the same" {
+  report = explained("an the|the the|a the|the the", "an the a|the the|the a|the the|the")
+  expect report.has(`line 1: added "a"`) and report.has(`line 1: added "the"`)
+}
+
+test "an added chapter's own notice isn't reported if it lands where another was" {
+  items = costed("a;b|left blank|c;d|left blank", "x;y|left blank|a;b|left blank|c;d|left blank")
+  expect items.filter(item => item.starts_with("page ")) == [`page 1, lines 1-2: added "x y"`]
+}

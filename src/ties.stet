@@ -1,6 +1,7 @@
 // What differs on each changed page, and what ties it to others. Pages are counted from 0.
 
-// Every changed page is in `text_pages` or `margin_pages`, and may be in both.
+// Every changed page is in `text_pages` or `margin_pages`, and may be in both. A page that looks
+// the same is in `text_pages` if text flowed through it.
 pub data Ties {
   text_pages: Set<Int> = Set(),    // those where text moved or was corrected
   margin_pages: Set<Int> = Set(),  // those where a head or a page number differs, but is in order
