@@ -938,3 +938,28 @@ test "chapters have only moved, though a notice lands where another was" with sc
     expect not run_command("compare old new").stdout.contains("Page 4")
   })
 }
+
+test "a page number that goes hasn't become another page's head" with scenarios {
+  start = "Pumps;;choose a pump;by its lift;;;1|Pumps;;open the valve;start the motor;;;2"
+  before = "{start}|;;watch the gauge;note the flow;;;3|;;stop at noon;;;;4"
+  after = "{start}|Valves;;watch the gauge note;the flow stop at noon;;;3|"
+
+  with_editions(before, after, () => {
+    expect run_command("compare old new") == CommandResult {
+      stdout: """
+        Page 3: words changed
+          line 1: added "Valves"
+          lines 2-3 reflowed
+
+        Page 4: words changed
+          old line 2: removed "4"
+          3 words moved back to page 3
+
+        2 pages look different: 3-4.
+        Remake 1 of 1 sheet:
+          sheet 1, pages 1-16
+
+        """,
+    }
+  })
+}
