@@ -539,6 +539,59 @@ test "no change is passed off as movement among hyphens, footnotes and italics" 
   expect text.contains("out of order") == changes.moves.any(move => not move.is_in_order)
 }
 
+data Furniture { has_head: Bool, has_number: Bool }
+
+// Five pages show where the heads and numbers are, and `last` follow them. A head has its page's
+// number in it. `gap` respaces the text, so that no line of it is paired.
+fn furnished(last: [Furniture], title: Str, gap: Str) -> Text {
+  all = List.filled(5, Furniture { has_head: true, has_number: true }) + last
+  pages = List.filled_by(all.size, at => {
+    head = if at < 5 { "Manual" } else if all[at].has_head { "{title} {at + 1}" } else { "" }
+    "{head};;a{at}{gap} b;c{at}{gap} d;e{at}{gap} f;;{if all[at].has_number { "{at + 1}" } else { "" }}"
+  })
+
+  pages.join("|")
+}
+
+test "a head or a number that one edition lacks is removed or added whole, on its own page" (
+  last: [(Furniture, Furniture); 3],
+) {
+  changes = changes_between(
+    furnished(last.map(both => both.0), "Pumps", ""),
+    furnished(last.map(both => both.1), "Valves", "~"),
+  )
+
+  var expected = List<Text>()
+  for at, (was, now) in last {
+    number = at + 6
+    if was.has_head and now.has_head {
+      expected.push("{number}: Pumps>Valves")
+    } else if was.has_head or now.has_head {
+      expected.push(
+        if was.has_head { "{number}: Pumps {number}>" } else { "{number}: >Valves {number}" }
+      )
+    }
+
+    if was.has_number != now.has_number {
+      expected.push(if was.has_number { "{number}: {number}>" } else { "{number}: >{number}" })
+    }
+  }
+
+  expect changes.words.map(told).sorted() == expected.sorted()
+}
+
+// As in "4: teh>the". It has two pages if it's on two.
+fn told(change: WordChange) -> Text {
+  (from, to) = change.pages()
+  (removed, added) = reported_words(Changes { words: [change] })
+  "{from + 1}{if from == to { "" } else { "-{to + 1}" }}: {removed.join(" ")}>{added.join(" ")}"
+}
+
+test "an edition's numbers don't become heads that only the other edition has" {
+  changes = changes_between(";;a b;c d;;1|;;e f;g h;;2", ";;a b c;d|Pumps;;e f g;h|Pumps")
+  expect changes.words.map(told).sorted() == ["1: 1>", "2: 2>", "2: >Pumps", "3: >Pumps"]
+}
+
 type PageCount = Int where 0 <= it <= 3
 data Chapter { pages_after_first: PageCount, has_long_title: Bool }
 type Chapters = List<Chapter> where 1 <= it.size <= 5
