@@ -40,7 +40,7 @@ None.
 - A running head or a page number is a line on a baseline where most pages that reach it begin or end, with a line that's set apart. So a chapter's title that stands lower than other pages' first lines is text, unless most pages have one.
 - A line is set apart if it's more than one and a half times its size from the next. It also has to be over a quarter further off than the book's lines usually are, or else to recur: to be the same on another page, apart from its digits.
 - A head or a number is compared with the one on the same page, so a head that now names another chapter is changed words. A line of text that comes to stand where they do is reported as removed and added.
-- A head or a number that only one edition has on a page is added or removed words, unless the other edition has it to spare on another page. If it's in each book only once, and passes text to get there with none of its page's lines, it's "out of order".
+- A head or a number that only one edition has on a page is added or removed whole, unless the other edition has those very words to spare. It never "became" anything on another page. If it's in each book only once, and passes text to get there with none of its page's lines, it's "out of order".
 - Footnotes are the smaller type that ends a page, apart from a footer that recurs. They may fill most of the page, if some of the book's usual type is above them.
 - Text may flow past heads, page numbers and footnotes. Whole lines that pass any other line, such as a caption, are "out of order". Single words that do are reported as removed and added, and so is a lone line of fewer than four words.
 - A footnote's line that changes pages is "out of order" if it passes lines on any page but the one that it goes down to, or comes up from.

@@ -141,9 +141,12 @@ fn Phrase.is_whole_page(self, lines: [BookLine]) -> Bool {
 fn word_changes(paired: Pairing, change: Edit) -> List<WordChange> {
   removed = phrases(paired.before, change.removed)
   added = phrases(paired.after, change.added)
-  if removed is [was] and added is [now] { return [:replaced(was, now)] }
+  has_head_or_number = change.removed.any(word => paired.before[word.line].is_head_or_number)
+    or change.added.any(word => paired.after[word.line].is_head_or_number)
+  if removed is [was] and added is [now] and not has_head_or_number { return [:replaced(was, now)] }
 
-  // An edit that covers several pages is told a page at a time.
+  // An edit that covers several pages is told a page at a time. So is one to a head or a page
+  // number, which belongs to its page.
   var found = List<WordChange>(), next = 0
   for was in removed {
     while added.get(next) is some(now) and now.place.page < was.place.page {

@@ -1,6 +1,6 @@
 // Follows the text through both editions. Paired lines of the body that keep their order are its
 // fixed points. The unpaired lines between two of those are a passage, which has to be compared
-// word by word. Any running heads and page numbers among them are a second passage.
+// word by word. Any running heads and page numbers among them are compared apart.
 import diff
 import ./pairing { BookLine, Pairing }
 
@@ -150,22 +150,58 @@ fn passages_between(
   for end in fixed_points + [ends] {
     before = lines_left(pairing.before, start.old_index, end.old_index, passed)
     after = lines_left(pairing.after, start.new_index, end.new_index, passed)
-    passages += Passage { before, after }.split(pairing, line => line.is_surely_margin)
+    (text, margins) = Passage { before, after }.split(pairing, line => line.is_surely_margin)
+    passages += ([text] + margins.head_by_head(pairing)).filter(part => not part.is_empty())
     start = end
   }
 
   passages
 }
 
-// Returns a passage of the lines that aren't set aside, and then one of those that are. It leaves
-// out either if it would be empty.
-pub fn Passage.split(self, pairing: Pairing, is_aside: fn(BookLine) -> Bool) -> List<Passage> {
+pub fn Passage.is_empty(self) -> Bool { @before.is_empty() and @after.is_empty() }
+
+// Returns a passage of the lines that aren't set aside, and one of those that are.
+pub fn Passage.split(self, pairing: Pairing, is_aside: fn(BookLine) -> Bool) -> (Passage, Passage) {
   parts = [false, true].map(wanted => Passage {
     before: @before.filter(index => is_aside(pairing.before[index]) == wanted),
     after: @after.filter(index => is_aside(pairing.after[index]) == wanted),
   })
 
-  parts.filter(part => not (part.before.is_empty() and part.after.is_empty()))
+  (parts[0], parts[1])
+}
+
+// Words don't flow from one head or page number to another. So each is only compared with one at
+// the same end of its page, or else with one that has the same words. The rest are removed or
+// added.
+fn Passage.head_by_head(self, pairing: Pairing) -> List<Passage> {
+  var rest = copy self
+  on_same_page = rest.take_pairs(pairing, line => (line.place.page, line.place.line == 0))
+  alike = rest.take_pairs(pairing, line => line.line.words())
+  on_same_page
+    + alike
+    + [Passage { before: rest.before, after: [] }, Passage { before: [], after: rest.after }]
+}
+
+// Takes out the lines that have the same key in both editions, and returns a passage for each two.
+fn Passage.take_pairs<K: Key + Owned>(
+  edit self,
+  pairing: Pairing,
+  key_of: fn(BookLine) -> K,
+) -> List<Passage> {
+  old_keys = @before.map(index => key_of(pairing.before[index]))
+  new_keys = @after.map(index => key_of(pairing.after[index]))
+  var pairs = List<Passage>(), rest = Passage { before: [], after: [] }
+  for change in diff.items(old_keys, new_keys) {
+    match change {
+      :same(old_at, new_at) =>
+        pairs.push(Passage { before: [@before[old_at]], after: [@after[new_at]] })
+      :removed(at) => rest.before.push(@before[at])
+      :added(at) => rest.after.push(@after[at])
+    }
+  }
+
+  self = rest
+  pairs
 }
 
 // Returns the unpaired lines in a range, apart from the footnotes in `passed`.

@@ -36,7 +36,8 @@ data Unmatched { before: List<Part> = [], after: List<Part> = [] }
 pub fn compare(pairing: Pairing, passage: Passage) -> Comparison {
   together = compare_in_order(pairing, passage)
   if together.edits.is_empty() { return together }
-  [body, aside] = passage.split(pairing, line => line.role is not :body) else return together
+  (body, aside) = passage.split(pairing, line => line.role is not :body)
+  if body.is_empty() or aside.is_empty() { return together }
 
   var apart = compare_in_order(pairing, body)
   Comparison { edits, kept, .. } = compare_in_order(pairing, aside)
