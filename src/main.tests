@@ -1,5 +1,6 @@
 // These tests run the real main on a simulated machine.
 import file_details
+import unix { Metadata }
 import server/scenarios {
   CommandResult, check_all_or_nothing, check_concurrent, read_file, read_file_bytes, run_command,
   write_file,
@@ -251,6 +252,21 @@ test "a file that can't be read, or a copy that can't be written, stops the run"
 
     file_details.chmod("./{name}", 0o600)
     expect read_file("out") == "earlier" and read_file("out.old") == "oldest"
+  })
+}
+
+fn metadata_of(path: Path) -> Metadata {
+  file_details.metadata(path, follow: true) else panic("the file is missing")
+}
+
+test "a private file stays private, though it's copied over one that wasn't" with scenarios {
+  with_editions("a", "b", () => {
+    write_file("out", "private")
+    write_file("out.old", "oldest")
+    file_details.chmod("out", 0o600)
+    file_details.chmod("out.old", 0o644)
+    expect run_command("compare old new -o out").exit_code == 0
+    expect read_file("out.old") == "private" and metadata_of("out.old").mode == 0o600
   })
 }
 
