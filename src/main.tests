@@ -270,6 +270,65 @@ test "a private file stays private, though it's copied over one that wasn't" wit
   })
 }
 
+type Id = Int where 0 <= it <= 2
+type Bits = Int where 0 <= it <= 7
+data Access { user: Id, group: Id, bits: [Bits; 3] }
+
+fn Access.give_to(self, path: Path) {
+  file_details.chown(path, @user, @group)
+  file_details.chmod(path, 64 * @bits[0] + 8 * @bits[1] + @bits[2])
+}
+
+// A file's owner can always give herself the right.
+fn can_read(user: Int, groups: [Int], file: Metadata) -> Bool {
+  user == file.user or (file.mode & (if groups.has(file.group) { 0o040 } else { 0o004 })) != 0
+}
+
+test "the copy lets nobody read the earlier file who couldn't before" (
+  out: Access,
+  oldest: Access?,
+  is_in_private_folder: Bool,
+  has_another_name: Bool,
+) with scenarios {
+  with_editions("a", "b", () => {
+    scenarios.main_host().edit_disk(disk => { disk.ignores_modes = true })
+    real: Path = if is_in_private_folder { "private/real" } else { "out" }
+    write_file(real.display(), "earlier")
+    out.give_to(real)
+    if is_in_private_folder {
+      Access { ..out, bits: [7, 0, 0] }.give_to("private")
+      file_details.make_symlink(real, "out")
+    }
+
+    write_file("letter", "oldest")
+    if oldest is some(access) {
+      access.give_to("letter")
+      write_file("out.old", "oldest")
+      access.give_to("out.old")
+      if has_another_name {
+        io.remove("out.old")
+        file_details.make_hard_link("letter", "out.old")
+      }
+    }
+
+    (source, letter) = (metadata_of("out"), metadata_of("letter"))
+    expect run_command("compare old new -o out").exit_code == 0
+    expect read_file("out.old") == "earlier" and read_file("letter") == "oldest"
+    expect (metadata_of("letter").mode, metadata_of("letter").user) == (letter.mode, letter.user)
+
+    kept = metadata_of("out.old")
+    expect (kept.mode & ~source.mode) == 0
+    for user in 1..=3 {
+      for groups in [[0, 0], [1, 1], [2, 2], [3, 3], [0, 1], [0, 2], [1, 2]] {
+        if can_read(user, groups, kept) {
+          expect can_read(user, groups, source)
+            and (user == source.user or not is_in_private_folder)
+        }
+      }
+    }
+  })
+}
+
 test "a disk with no room for the copy leaves both files as they were" with scenarios {
   with_editions("a", "b", () => {
     write_file("out", "earlier")
