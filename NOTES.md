@@ -18,6 +18,7 @@ None.
 12. However a run ends, what the `--out` file held before it is still there in full, under that name or with ".old" added.
 13. Keeping the earlier file changes neither the report nor the replacements of a run that succeeds.
 14. If I only add text in one place, or only cut it, no other text is reported as changed or out of order, apart from the limits in README.md.
+15. Keeping the earlier file never lets anyone read it who couldn't before.
 
 ## Other rules
 - A letter that's struck twice in the same place is one mark.
@@ -26,7 +27,8 @@ None.
 - Pages are compared by their position in the book. Past the end of an edition the paper is blank, so adding a blank page changes no page. A sheet that only the new edition has is made even if it's blank.
 - A sheet holds from 1 to 65,535 pages, which is what the file of replacements can record.
 - If nothing has to be remade, `--out` still writes a file, with no sheets, so that an older one isn't sent by mistake.
-- The ".old" file is a copy, which is made before `--out` is written. So a run that then fails to write `--out` leaves the earlier version under both names. A new ".old" file is no more open to other users than the file that it copies.
+- The ".old" file is a copy, which is made before `--out` is written. So a run that then fails to write `--out` leaves the earlier version under both names.
+- The ".old" file is never more open than the file that it copies, or than it was. If the two have different groups, either has an access list, or `--out` is a link, only its owner may use it. Its permissions are narrowed before the copy, so a run that then fails leaves them so, and leaves an empty ".old" file if `--out` is a link and had none. If they can't be narrowed, the run exits with 3.
 - If there's something to keep and the ".old" name leads to an edition, the earlier file can't be kept, and the run exits with 3. So it does if a folder, a pipe, a device or a read-only file has that name, or if `--out` is a link to the ".old" file.
 - If `--out` is a link, the copy goes beside the link. A link that has the ".old" name is itself replaced, and what it led to is left alone.
 - Standard output and standard error count as devices, even if they're sent to a file. So does another descriptor, such as /dev/fd/3, while its file is empty. If it isn't, that file can't be kept.

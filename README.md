@@ -30,7 +30,7 @@ A sheet holds 16 pages unless you say otherwise, and without `--out` nothing is 
 
     tmp/main show tmp/sheets.redo
 
-If `--out` names a file that's already there, what it held is kept beside it with ".old" added, so tmp/sheets.redo is kept as tmp/sheets.redo.old. That replaces any file with that name, so there's only one earlier version. Nothing is kept, and the ".old" file is left alone, if `--out` names nothing yet, a device such as /dev/null, or a file that's already just what would be written. If the earlier file can't be kept, as when an edition has the ".old" name, it's left as it was, and the run stops with no report and names the file that's in the way. However a run ends, the earlier file is there in full under one of the two names.
+If `--out` names a file that's already there, what it held is kept beside it with ".old" added, so tmp/sheets.redo is kept as tmp/sheets.redo.old. That replaces any file with that name, so there's only one earlier version. The copy is never more open to other users than the file that it copies. Nothing is kept, and the ".old" file is left alone, if `--out` names nothing yet, a device such as /dev/null, or a file that's already just what would be written. If the earlier file can't be kept, as when an edition has the ".old" name or the copy can't be made private, it's left as it was, and the run stops with no report and names the file that's in the way. However a run ends, the earlier file is there in full under one of the two names.
 
 The books hold no letter shapes, so a font is known by its name and size. If both editions have a font, and give one of its letters different widths, the report ends with a line for that font:
 
@@ -107,7 +107,7 @@ Saving them:
 
 - The replacements have every page of each sheet, in order and byte for byte, with the new edition's fonts. Their file reads back as exactly what was put in it.
 - A comparison with `--out` only succeeds once it has saved just those replacements, for the two files that it read.
-- Only two files are ever written or removed: `--out`, and the copy of what it held. Neither is touched until the system has said that it isn't one of the editions.
+- Only two files are ever written, removed or given other permissions: `--out`, and the copy of what it held. Neither is touched until the system has said that it isn't one of the editions.
 - The copy is made before `--out` is saved. It's only skipped if `--out` was missing, already had those very bytes, or was taken for a device or a stream. That the copy is still there when the run ends is only tested.
 
 Working out the costs:
@@ -138,6 +138,7 @@ The proofs start once the command line has been turned into file names and a she
 - Reading the command line, printing the lists of pages and sheets, `show`, and the exit codes.
 - That a link to an edition counts as that edition, and that a crash or a power cut never leaves half a file.
 - That the earlier file is there in full however a run ends. Crashes, power cuts, a failing disk, links between its two names and two runs at once are all tried.
+- That the copy lets nobody read the earlier file who couldn't before. Modes, owners, groups and links are tried, but access lists aren't.
 - That the copy's name is `--out` with ".old" added, and that the ".old" file is left alone when there's nothing to keep.
 - That only names such as /dev/stdout are taken for streams, which get no copy.
 

@@ -47,6 +47,9 @@ claim never uses files except [
   io.save,
   io.copy_file,
   io.remove,
+  io.save_new_private,
+  file_details.chmod,
+  file_details.chown,
   io.Folder.open_to_edit,
   io.Folder.lock,
 ]
@@ -54,6 +57,9 @@ claim never uses files except [
 claim never uses io.save except [compare]
 claim never uses io.copy_file except [compare]
 claim never uses io.remove except [compare]
+claim never uses io.save_new_private except [compare]
+claim never uses file_details.chmod except [compare]
+claim never uses file_details.chown except [compare]
 
 fn read_with<T: Owned>(path: Path, interpret: fn([u8]) -> T fails edition.Invalid) -> T {
   file = io.read(path) catch e { fail Failure.cannot_start(e.unquoted()) }
@@ -70,6 +76,10 @@ spec fn is_free_for_copy(kept: Path, out: Path, old_path: Path, new_path: Path) 
   kept == kept_path(out)
     and io.is_same_file(old_path, kept) returned false
     and io.is_same_file(new_path, kept) returned false
+}
+
+spec fn is_the_copy(path: Path, out: cli.File?, old_path: Path, new_path: Path) -> Bool {
+  out is some(named) and is_free_for_copy(path, named.path(), old_path, new_path)
 }
 
 fn compare(old_path: Path, new_path: Path, out: cli.File?, pages_per_sheet: PagesPerSheet) {
@@ -113,12 +123,16 @@ fn compare(old_path: Path, new_path: Path, out: cli.File?, pages_per_sheet: Page
     out?.path() == from and is_free_for_copy(to, from, old_path, new_path)
   }
 
-  // Nothing is removed but a link that has that name.
+  // Nothing is removed but a link that has that name, and no other file is made or given new
+  // access.
   claim before io.remove(removed, _) {
-    out is some(named)
-      and is_free_for_copy(removed, named.path(), old_path, new_path)
-      and is_link(removed) returned true
+    is_the_copy(removed, out, old_path, new_path)
+      and (is_link(removed) returned true or has_other_names(removed) returned true)
   }
+
+  claim before io.save_new_private(path, _, _) { is_the_copy(path, out, old_path, new_path) }
+  claim before file_details.chmod(path, _) { is_the_copy(path, out, old_path, new_path) }
+  claim before file_details.chown(path, _, _) { is_the_copy(path, out, old_path, new_path) }
 
   before = read_with(old_path, edition.read)
   after = read_with(new_path, edition.read)
@@ -212,10 +226,60 @@ fn keep(out: Path, old_path: Path, new_path: Path) {
 
     // The copy would follow this one, perhaps to `out` itself or to /dev/null.
     if is_link(kept) { io.remove(kept) }
+    close_up(kept, out)
     io.copy_file(out, kept)
   } catch io.Error(e) {
     fail not_kept(e.unquoted())
   }
+}
+
+// A new copy is no more open than `out`. But one that replaces a file keeps that file's owner and
+// permissions, so those are seen to first.
+fn close_up(kept: Path, out: Path) {
+  if has_other_names(kept) and needed_access(kept, out) is not none { io.remove(kept) }
+  if is_link(out) and not io.exists(kept) { io.save_new_private(kept, []) }
+
+  needed = needed_access(kept, out) else return
+  if needed.mode != access_of(kept)?.mode { file_details.chmod(kept, needed.mode) }
+  if needed.mode != access_of(kept)?.mode {
+    fail not_kept("{kept.display()}: it can't be made private")
+  }
+
+  // Only root can give a file away, but for anyone else the copy becomes her own.
+  if needed.owner == access_of(kept)?.owner { return }
+  file_details.chown(kept, needed.owner, none) catch io.Error { reason: :denied, .. } {}
+}
+
+data Access { mode: Int, owner: Int, group: Int }
+
+fn access_of(path: Path) -> Access? {
+  found = try file_details.metadata(path, follow: true)
+  if found.kind is not :file { return none }
+  Access { mode: found.mode, owner: found.user, group: found.group }
+}
+
+// Returns what `kept` has to be given, if it's a file that may let in someone whom `out` keeps out.
+fn needed_access(kept: Path, out: Path) -> Access? {
+  (current, source) = (try access_of(kept), try access_of(out))
+
+  // Otherwise the modes don't say who gets in. A link may lead into a private folder.
+  are_comparable = not (has_access_list(out) or has_access_list(kept) or is_link(out))
+    and current.group == source.group
+  mode = current.mode & source.mode & (if are_comparable { 0o777 } else { 0o700 })
+  needed = Access { ..current, mode, owner: source.owner }
+  if needed == current { none } else { needed }
+}
+
+fn has_access_list(path: Path) -> Bool {
+  file = io.open(path)
+  names = file_details.attributes(file) catch io.Error { reason: :unsupported, .. } { return false }
+  names.any(name => name.starts_with("system.") and name.contains("acl"))
+}
+
+fn has_other_names(path: Path) -> Bool {
+  file_details.metadata(path, follow: false) is some(found)
+    and found.kind is :file
+    and found.links > 1
 }
 
 fn is_link(path: Path) -> Bool {

@@ -272,9 +272,9 @@ test "a private file stays private, though it's copied over one that wasn't" wit
 
 type Id = Int where 0 <= it <= 2
 type Bits = Int where 0 <= it <= 7
-data Access { user: Id, group: Id, bits: [Bits; 3] }
+data Rights { user: Id, group: Id, bits: [Bits; 3] }
 
-fn Access.give_to(self, path: Path) {
+fn Rights.give_to(self, path: Path) {
   file_details.chown(path, @user, @group)
   file_details.chmod(path, 64 * @bits[0] + 8 * @bits[1] + @bits[2])
 }
@@ -285,8 +285,8 @@ fn can_read(user: Int, groups: [Int], file: Metadata) -> Bool {
 }
 
 test "the copy lets nobody read the earlier file who couldn't before" (
-  out: Access,
-  oldest: Access?,
+  out: Rights,
+  oldest: Rights?,
   is_in_private_folder: Bool,
   has_another_name: Bool,
 ) with scenarios {
@@ -296,15 +296,15 @@ test "the copy lets nobody read the earlier file who couldn't before" (
     write_file(real.display(), "earlier")
     out.give_to(real)
     if is_in_private_folder {
-      Access { ..out, bits: [7, 0, 0] }.give_to("private")
+      Rights { ..out, bits: [7, 0, 0] }.give_to("private")
       file_details.make_symlink(real, "out")
     }
 
     write_file("letter", "oldest")
-    if oldest is some(access) {
-      access.give_to("letter")
+    if oldest is some(rights) {
+      rights.give_to("letter")
       write_file("out.old", "oldest")
-      access.give_to("out.old")
+      rights.give_to("out.old")
       if has_another_name {
         io.remove("out.old")
         file_details.make_hard_link("letter", "out.old")
@@ -329,10 +329,22 @@ test "the copy lets nobody read the earlier file who couldn't before" (
   })
 }
 
+test "a copy that can't be made private stops the run" with scenarios {
+  with_editions("a", "b", () => {
+    write_file("real", "earlier")
+    write_file("out.old", "oldest")
+    file_details.make_symlink("real", "out")
+    scenarios.main_host().edit_disk(disk => { disk.fixed_mode = 0o644 })
+    expect run_command("compare old new -o out") == cannot_keep("out.old: it can't be made private")
+    expect read_file("real") == "earlier" and read_file("out.old") == "oldest"
+  })
+}
+
 test "a disk with no room for the copy leaves both files as they were" with scenarios {
   with_editions("a", "b", () => {
     write_file("out", "earlier")
     write_file("out.old", "oldest")
+    file_details.chmod("out", each(0o644, 0o600))
     scenarios.main_host().edit_disk(disk => { disk.free_bytes = 3 })
     result = run_command("compare old new -o out")
     expect (result.exit_code, result.stdout) == (3, "")

@@ -28,6 +28,13 @@ cmp earlier there/out.old
 test "$(ls -l there/out.old | cut -c 1-10)" = -rw-------
 test "$(ls -A there | tr '\n' ,)" = out,out.old,
 
+# It's just as private if it replaces a file that anyone could read.
+chmod 644 there/out.old
+echo private > there/out
+compare there/out > /dev/null
+test "$(cat there/out.old)" = private
+test "$(ls -l there/out.old | cut -c 1-10)" = -rw-------
+
 # Devices and descriptors are written as they are.
 compare /dev/null | cmp report -
 compare /dev/stdout | cmp both -
