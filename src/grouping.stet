@@ -22,10 +22,14 @@ pub spec fn is_partition(groups: [List<Int>], pages: [Int]) -> Bool {
 pub fn find(changed_pages: [Int], ties: Ties) -> List<List<Int>> {
   claim is_partition(result, changed_pages)
 
-  // Text may have flowed through a page that looks the same.
-  pages = Set.of(changed_pages).union(ties.text_pages).keys().sorted()
-  labels = joined(pages, ties).labels((pages.last() else -1) + 1)
+  labels = labels_of(changed_pages, ties)
   changed_pages.group_by(page => labels[page]).values()
+}
+
+// Gives each page the label of its group. Text may have flowed through one that looks the same.
+fn labels_of(changed_pages: [Int], ties: Ties) -> List<Int> {
+  pages = Set.of(changed_pages).union(ties.text_pages).keys().sorted()
+  joined(pages, ties).labels((pages.last() else -1) + 1)
 }
 
 // Spans may be long, and overlap by the thousand, so they're all followed in one pass.
