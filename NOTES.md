@@ -19,6 +19,7 @@ None.
 13. Keeping the earlier file changes neither the report nor the replacements of a run that succeeds.
 14. If I only add text in one place, or only cut it, no other text is reported as changed or out of order, apart from the limits in README.md.
 15. Keeping the earlier file never lets anyone read it who couldn't before.
+16. The program reads no file but those that I name.
 
 ## Other rules
 - A letter that's struck twice in the same place is one mark.

@@ -103,6 +103,10 @@ Choosing the sheets:
 - A sheet is only remade if it has a changed page or the old edition didn't have it. It's dropped exactly when only the old edition has it.
 - The changed pages, and the sheets to remake and to drop, are in ascending order, with none twice.
 
+Reading files:
+
+- No file's contents are read or copied unless the command line names it. The program can still look up another file's kind, size and permissions, as it does for the ".old" file.
+
 Saving them:
 
 - The replacements have every page of each sheet, in order and byte for byte, with the new edition's fonts. Their file reads back as exactly what was put in it.

@@ -41,9 +41,16 @@ CostOptions is cli.Cli { pages_per_sheet as "-p --pages-per-sheet N" }
 // The ways that a run can fail. Each holds the message for the user.
 type Failure = invalid_file(Text) | cannot_start(Text) | output_lost(Text)
 
-// The program changes no file, other than as the claims of `compare` allow.
+// These are the program's only ways to reach a file. Just io.read and io.copy_file can get at what
+// one holds, and the claims of `compare` say which may be copied or changed.
 claim never uses files except [
-  files.read,
+  io.read,
+  io.open,
+  io.stat,
+  io.exists,
+  io.is_same_file,
+  file_details.metadata,
+  file_details.attributes,
   io.save,
   io.copy_file,
   io.remove,
@@ -54,12 +61,33 @@ claim never uses files except [
   io.Folder.lock,
 ]
 
+// No file is read unless the command line names it.
+claim before io.read(path, _) {
+  any cli.read<Command>(_, _, _, _, _) returned command { names(command, path) }
+}
+
+claim before io.copy_file(path, _, _) {
+  any cli.read<Command>(_, _, _, _, _) returned command { names(command, path) }
+}
+
+// The ".old" file is opened too, but only to see if it has an access list.
+claim never uses io.open except [io.copy_file, has_access_list]
+
 claim never uses io.save except [compare]
 claim never uses io.copy_file except [compare]
 claim never uses io.remove except [compare]
 claim never uses io.save_new_private except [compare]
 claim never uses file_details.chmod except [compare]
 claim never uses file_details.chown except [compare]
+
+spec fn names(command: Command, path: Path) -> Bool {
+  match command {
+    :compare(old_book, new_book, options) =>
+      path == old_book.path() or path == new_book.path() or options.out?.path() == path
+    :costs(old_book, new_book, _) => path == old_book.path() or path == new_book.path()
+    :show(file) => path == file.path()
+  }
+}
 
 fn read_with<T: Owned>(path: Path, interpret: fn([u8]) -> T fails edition.Invalid) -> T {
   file = io.read(path) catch e { fail Failure.cannot_start(e.unquoted()) }
