@@ -49,7 +49,7 @@ None.
 - A footnote's line that changes pages is "out of order" if it passes lines on any page but the one that it goes down to, or comes up from.
 - Two lines that look alike aren't taken for the same text if the words around them say otherwise, and fewer words then differ, with those that are out of order counted as removed and added. The choice is made once for all such lines in the book. A repeated line that goes with text that's cut, and comes with text that's added, is part of each.
 - Text may flow through a page that looks the same, if the book repeats all of that page's lines. The pages on each side are then one disturbance. The page itself isn't reported, even if it's part of an addition or a cut. But if that would hide a change to part of such a page, or one that's on no other page, then no text is taken to flow through any.
-- An addition or a cut is reported as just its own words, a page at a time, however long it is. Long runs of unchanged words count for more than scattered ones that match by chance. If it begins or ends as its neighbor does, it's taken to be whole lines where it can be.
+- An addition or a cut is reported as just its own words, a page at a time, however long it is. Long runs of unchanged words count for more than scattered ones that match by chance. If it begins or ends as its neighbor does, it's taken to be whole lines where it can be, and the later ones if there's a choice.
 - Footnotes that have changed are compared apart from the text around them, if fewer words then differ. One that changes, and also moves to another page past an unchanged line, is reported as removed and added. So is a footnote's word that passes an unchanged line of a footnote.
 - A word that changes and lands on another page is reported on both pages, unless one of them looks the same.
 - For `costs`, a line that only one edition sets apart may be a short paragraph, so it's text. It's a head or a page number after all if a line on its baseline recurs, or if the other edition has nothing on its page. Changed words that are partly text are a correction.

@@ -16,7 +16,7 @@ const gap_cost = 4
 const scattered_gaps = 10
 
 // Returns the gaps in order. The words between them are the same in both lists. If an addition or a
-// cut could stand in several places, it's put in one that `is_preferred`.
+// cut could stand in several places, it's put in the last that `is_preferred`.
 pub fn gaps<T: Key + Copy + Owned>(
   take before: List<T>,
   take after: List<T>,
@@ -148,21 +148,22 @@ fn lone_runs(words: [Int], length: Int) -> Map<u64, Int?> {
 // An addition that ends as the text before it does could as well begin earlier, and so on. It stays
 // between the old list's words `first` and `last`.
 fn Texts.settled(self, gap: Gap, first: Int, last: Int, is_preferred: fn(Gap) -> Bool) -> Gap {
-  if min(gap.old_size(), gap.new_size()) > 0 or is_preferred(gap) { return gap }
+  if min(gap.old_size(), gap.new_size()) > 0 { return gap }
 
   var slid = gap
-  while slid.old_start > first and @before[slid.old_end - 1] == @after[slid.new_end - 1] {
-    slid = slid.moved(-1)
-    if is_preferred(slid) { return slid }
-  }
-
-  slid = gap
   while slid.old_end < last and @before[slid.old_start] == @after[slid.new_start] {
     slid = slid.moved(1)
-    if is_preferred(slid) { return slid }
   }
 
-  gap
+  while not is_preferred(slid) {
+    if slid.old_start == first or @before[slid.old_end - 1] != @after[slid.new_end - 1] {
+      return gap
+    }
+
+    slid = slid.moved(-1)
+  }
+
+  slid
 }
 
 fn Gap.moved(self, by: Int) -> Gap {

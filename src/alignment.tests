@@ -29,3 +29,9 @@ test "a long run that was moved doesn't displace more words that stayed" {
   found = gaps(moved + old_table, new_table + moved, _ => false)
   expect found.sum(gap => gap.old_size()) == 50
 }
+
+test "a chapter that's cut takes its own last line along, and not the one before it" {
+  chapter = List.filled_by(each(5, 1000), at => at + 1)
+  expect gaps([0] + chapter + [0], [0], _ => true)
+    == [Gap { old_start: 1, old_end: chapter.size + 2, new_start: 1, new_end: 1 }]
+}
