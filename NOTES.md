@@ -1,7 +1,7 @@
 # Notes
 
 ## Open questions
-None.
+- If an added or cut chapter's own notice is on a page that looks the same, should it be listed somewhere? It isn't, since such pages aren't reported and the other notices only moved. So `costs` then quotes one notice fewer than was added or cut.
 
 ## What must always hold
 1. If I swap in the replacement sheets, my book looks exactly like the new edition. No changed page is missed, even if one letter moved by one unit.

@@ -77,17 +77,39 @@ A sheet holds consecutive pages, as in a book that's sewn in sections, so a stap
 
 The limits below only affect how a page's change is explained. Its sheet is remade either way.
 
+These changes may be "text only moved", so `costs` won't list them:
+
+- A table cell that changes column, or a changed indent.
+- A line that's taken for a running head and changes pages, such as a warning that stands above the text.
+- A word that's moved in right-to-left text.
 - A hyphen that ends a line between two letters may be the typesetter's, and the pages can't settle it. So if "resign" is corrected to "re-sign", and the line now ends at that hyphen, the text has "only moved". Such breaks aren't listed. Beside a digit or a sign, only a soft hyphen can be the typesetter's.
 - A space that's added or cut after a hyphen, a dash or a slash can't be seen if a line ends there.
 - An exponent or a footnote's mark that's under half its line's size, or is raised by more than half of it, may be read as a line of its own. It has then "only moved" if it's put on another letter, and is removed and added if its word reflows.
 - Small type that ends a page is taken for a footnote. So a listing in small type has "only moved" if it's put at the foot of the next page, or of a far one when every line between has reflowed.
-- Text that only reflows may be reported as changed or out of order if it's in columns, has heads or footers of two lines, is broken inside a ligature such as "ffi", or is in a script without spaces.
+
+Untouched text may be reported as changed or out of order:
+
+- If it reflows, and is in columns, has heads or footers of two lines, is beside a large initial, or is in a script that runs right to left or has no spaces.
+- If a word is broken inside a ligature such as "ffi", after a period, before a dash, or just after a combining accent of no width. Such an accent is also quoted on the next letter.
+- If it spills past a caption, or a rule that's made of letters, or if a small quotation spills past a footnote.
+- If it's taken for a head or a page number, since those are compared with the same page's. That can happen when each page begins with its own title, or to a line on a baseline where most pages begin or end with one that's set apart, such as a notice.
+- If the pages are made deeper and have no running head. Their numbers are then removed and added.
+- If a whole chapter is moved, and a notice lands where another was. The chapters that it passes may be "out of order" too.
+- If added or cut text begins or ends with the same words as its neighbor. The neighbor's copy may be the one that's quoted.
+
+A page that looks the same is never reported, even if it's the notice that ends a chapter that you added or cut.
 
 `costs` has those limits too, and these:
 
 - The pages can't tell which correction inside a disturbance pushed the text along.
 - Nor can they tell that a changed index entry follows from another correction, so it's listed as a correction of its own.
 - Text that stands where a head or a page number could, and recurs, may be taken for one. So if pages end with a total, "Total: 50 mg" to "Total: 500 mg" is only given as "heads or page numbers differ", and `compare` has its words.
+
+`--out` has these:
+
+- If it can't be written once it has been copied, as when it's read-only, both names hold the same version, and the one before is gone. A read-only `--out` may also leave a read-only ".old" file, which stops later runs.
+- A named pipe is refused, with exit code 3. With /dev/stdout, the report follows the replacements, so `show` can't read the result.
+- A run waits for as long as another program has its folder locked.
 
 ## What's proved
 
@@ -135,6 +157,7 @@ The proofs start once the command line has been turned into file names and a she
 - That text which only reflows has no changed words, even if it repeats itself or is widely spaced, or flows past long or renumbered footnotes, breaks at a word's own hyphen or dash, or goes onto a page that only one edition has.
 - That an addition or a cut of any length is reported as just its own words, even if every line reflows, or the book has one of each.
 - That adding or cutting a chapter puts nothing out of order, whatever lines or pages the book repeats.
+- That a head or a page number never "became" something on another page.
 - Finding lines, words, heads and footnotes, and the wording of the report. These go by spacing, so an odd layout can make them wrong (see the limits above), but they have no say in which sheets are remade.
 - Which pages make up a disturbance. That's checked against a plain model of the four rules, and against what was really done to drawn books.
 - That `costs` lists every changed word that `compare` reports, unless its lines recur, and every line that's out of order. Also that it prints the same sheets to remake. Its counts and the order of its disturbances are only tested too.
