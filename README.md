@@ -75,7 +75,7 @@ Groups that share a page are one disturbance, and any other changed page is one 
 
 A sheet holds consecutive pages, as in a book that's sewn in sections, so a stapled booklet isn't catered for. A sheet that lies past the end of the new edition is listed as one to drop, and isn't in the file of replacements.
 
-The limits below only affect how a page's change is explained. Its sheet is remade either way.
+The limits on the reports only affect how a page's change is explained. Its sheet is remade either way.
 
 These changes may be "text only moved", so `costs` won't list them:
 

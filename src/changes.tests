@@ -547,7 +547,8 @@ fn furnished(last: [Furniture], title: Str, gap: Str) -> Text {
   all = List.filled(5, Furniture { has_head: true, has_number: true }) + last
   pages = List.filled_by(all.size, at => {
     head = if at < 5 { "Manual" } else if all[at].has_head { "{title} {at + 1}" } else { "" }
-    "{head};;a{at}{gap} b;c{at}{gap} d;e{at}{gap} f;;{if all[at].has_number { "{at + 1}" } else { "" }}"
+    number = if all[at].has_number { "{at + 1}" } else { "" }
+    "{head};;a{at}{gap} b;c{at}{gap} d;e{at}{gap} f;;{number}"
   })
 
   pages.join("|")
