@@ -1,12 +1,6 @@
 import random
+import ./editions { Editions, editions }
 import ./report
-import ./sheets
-import ./typesetter { resolved }
-
-fn changes_between(old_text: Str, new_text: Str) -> Changes {
-  (before, after) = (resolved(old_text), resolved(new_text))
-  find(before, after, sheets.plan(before, after, 1).changed_pages)
-}
 
 fn at(page: Int, line: Int) -> Place { Place { page, line } }
 
@@ -15,7 +9,7 @@ fn moved(from: Place, to: Place, line_count: Int, down: Int) -> Move {
 }
 
 test "lines that move together are one move" {
-  changes = changes_between("a;b;c|d;e", "x y;z;a|b;c;d;e")
+  changes = editions("a;b;c|d;e", "x y;z;a|b;c;d;e").changes()
   expect changes.words is [:added(phrase)]
     and (phrase.place, phrase.line_count, phrase.words.size) == (at(0, 0), 2, 3)
   expect changes.moves == [
@@ -26,12 +20,12 @@ test "lines that move together are one move" {
 }
 
 test "a short line between two changed ones has slid, and hasn't reflowed" {
-  changes = changes_between("a;b;c", ";A;b;C")
+  changes = editions("a;b;c", ";A;b;C").changes()
   expect changes.moves == [moved(at(0, 1), at(0, 1), 1, 12)] and changes.reflowed.is_empty()
 }
 
 test "words that reflow onto another page are counted" {
-  expect changes_between("head;;a b c;;1|head;;d;;2", "head;;a;;1|head;;b c d;;2") == Changes {
+  expect editions("head;;a b c;;1|head;;d;;2", "head;;a;;1|head;;b c d;;2").changes() == Changes {
     reflowed: [at(0, 1), at(1, 1)],
     carried: Map.of_pairs([((0, 1), 2)]),
     ties: Ties { text_pages: Set.of([0, 1]), spans: Set.of([(0, 1)]) },
@@ -39,12 +33,12 @@ test "words that reflow onto another page are counted" {
 }
 
 test "words that are added on two pages are a phrase on each" {
-  expect changes_between("a|b", "a x|y b").words is [:added(one), :added(other)]
+  expect editions("a|b", "a x|y b").changes().words is [:added(one), :added(other)]
     and (one.place, other.place) == (at(0, 0), at(1, 0))
 }
 
 test "an edit that covers several pages is told a page at a time" {
-  expect changes_between("|a|b|", "w|x||y").words
+  expect editions("|a|b|", "w|x||y").changes().words
       is [:added(_), :replaced(was, now), :removed(_), :added(_)]
     and (was.place, now.place) == (at(1, 0), at(1, 0))
 }
@@ -151,7 +145,7 @@ test "one correction is all that's reported, however the text then reflows" (
     pad(edit new_text, page_count(old_text), layout.depth)
   }
 
-  changes = changes_between(old_text, new_text)
+  changes = editions(old_text, new_text).changes()
   (removed, added) = reported_words(changes)
   expect body_letters(removed) == words[Int(position) % count]
   expect body_letters(added) == "FIXED"
@@ -198,7 +192,7 @@ test "text that reflows past renumbered footnotes has no changed words" (
   new_layout = Layout { ..layout, measure: new_measure }
   new_text = typeset(words, new_layout, ["_4 _Ibid.", "", "_5 _Ibid.", "_6 _Passim."])
 
-  changes = changes_between(old_text, new_text)
+  changes = editions(old_text, new_text).changes()
   (removed, added) = reported_words(changes)
   expect removed.sorted() == (extra_furniture(old_text, new_text) + ["1", "2", "3"]).sorted()
   expect added.sorted() == (extra_furniture(new_text, old_text) + ["4", "5", "6"]).sorted()
@@ -210,8 +204,8 @@ type Common = a | an | the | cannot
 
 // Each change is reported on those of its pages that look different. One that has none is a whole
 // page, and goes with a change that's reported.
-fn expect_reported(changes: Changes, before: [Page], after: [Page]) {
-  plan = sheets.plan(before, after, 1)
+fn expect_reported(changes: Changes, both: Editions) {
+  Editions { after, plan, .. } = both
   text = report.details(plan, changes)
   for change in changes.words {
     (from, to) = change.pages()
@@ -246,8 +240,9 @@ test "no change of wording is passed off as movement" (
   layout = Layout { ..old_layout, hyphenates: false }
   old_text = typeset(old_words, layout)
   new_text = typeset(new_words, Layout { ..layout, measure: new_measure })
-  changes = changes_between(old_text, new_text)
-  expect_reported(changes, resolved(old_text), resolved(new_text))
+  both = editions(old_text, new_text)
+  changes = both.changes()
+  expect_reported(changes, both)
 
   (removed, added) = reported_words(changes)
   expect (old_words + added).filter(word => not is_furniture(word)).sorted()
@@ -278,10 +273,10 @@ test "one correction is all that's reported, however often the text repeats itse
 
   // The heads differ, since the report can't say that text flowed through an unchanged page.
   layout = Layout { ..old_layout, hyphenates: false }
-  changes = changes_between(
+  changes = editions(
     typeset(words, layout),
     typeset(corrected, Layout { ..layout, measure: new_measure }).replace("Head", "~Head"),
-  )
+  ).changes()
 
   (removed, added) = reported_words(changes)
   expect body_letters(removed) == ""
@@ -342,10 +337,10 @@ test "an addition and a cut are just their words, however long they are" (
   }
 
   layout = Layout { measure: 30, depth: 6, hyphenates: false }
-  changes = changes_between(
+  changes = editions(
     typeset(old_words, layout),
     typeset(new_words, Layout { ..layout, measure: 31 - narrowing }),
-  )
+  ).changes()
 
   (old_phrases, new_phrases) = reported_phrases(changes)
   expect_a_page_at_a_time(old_phrases, cut)
@@ -402,10 +397,9 @@ test "a chapter that's added or cut changes no other, whatever lines the book re
   }
 
   end = chapter("end", Leaf.all)
-  one = resolved(bound(start + middle + cut + end, false))
-  other = resolved(bound(start + added + middle + end, is_respaced))
-  changed = sheets.plan(one, other, 1).changed_pages
-  changes = if is_undone { find(other, one, changed) } else { find(one, other, changed) }
+  one = bound(start + middle + cut + end, false)
+  other = bound(start + added + middle + end, is_respaced)
+  changes = (if is_undone { editions(other, one) } else { editions(one, other) }).changes()
   expect changes.moves.all(move => move.is_in_order)
 
   var (in_one, in_other) = reported_phrases(changes)
@@ -526,16 +520,17 @@ test "no change is passed off as movement among hyphens, footnotes and italics" 
   new_layout = Layout { ..old_layout, measure: new_measure else old_measure }
   (old_body, new_body) = (body.words.map(in_body), body.corrected().map(in_body))
   (old_notes, new_notes) = (notes.words.map(in_footnote), notes.corrected().map(in_footnote))
-  before = resolved(typeset(old_body, old_layout, lines_of(old_notes, old_layout)))
-  after = resolved(typeset(new_body, new_layout, lines_of(new_notes, new_layout)))
+  both = editions(
+    typeset(old_body, old_layout, lines_of(old_notes, old_layout)),
+    typeset(new_body, new_layout, lines_of(new_notes, new_layout)),
+  )
 
-  plan = sheets.plan(before, after, 1)
-  changes = find(before, after, plan.changed_pages)
+  changes = both.changes()
   expect_accounted_for(old_body, new_body, changes, are_footnotes: false)
   expect_accounted_for(old_notes, new_notes, changes, are_footnotes: true)
 
-  expect_reported(changes, before, after)
-  text = report.details(plan, changes)
+  expect_reported(changes, both)
+  text = report.details(both.plan, changes)
   expect text.contains("out of order") == changes.moves.any(move => not move.is_in_order)
 }
 
@@ -557,10 +552,10 @@ fn furnished(last: [Furniture], title: Str, gap: Str) -> Text {
 test "a head or a number that one edition lacks is removed or added whole, on its own page" (
   last: [(Furniture, Furniture); 3],
 ) {
-  changes = changes_between(
+  changes = editions(
     furnished(last.map(both => both.0), "Pumps", ""),
     furnished(last.map(both => both.1), "Valves", "~"),
-  )
+  ).changes()
 
   var expected = List<Text>()
   for at, (was, now) in last {
@@ -589,7 +584,7 @@ fn told(change: WordChange) -> Text {
 }
 
 test "an edition's numbers don't become heads that only the other edition has" {
-  changes = changes_between(";;a b;c d;;1|;;e f;g h;;2", ";;a b c;d|Pumps;;e f g;h|Pumps")
+  changes = editions(";;a b;c d;;1|;;e f;g h;;2", ";;a b c;d|Pumps;;e f g;h|Pumps").changes()
   expect changes.words.map(told).sorted() == ["1: 1>", "2: 2>", "2: >Pumps", "3: >Pumps"]
 }
 
@@ -622,10 +617,10 @@ test "chapters' titles are compared as text, wherever their pages go" (
   var new_titles = copy titles
   new_titles.swap(Int(swapped.0) % titles.size, Int(swapped.1) % titles.size)
 
-  changes = changes_between(
+  changes = editions(
     with_titles(chapters, titles),
     "|".repeat(blank_pages) + with_titles(chapters, new_titles),
-  )
+  ).changes()
   has_only_moved = changes.words.is_empty() and changes.moves.all(move => move.is_in_order)
   if new_titles != titles {
     expect not has_only_moved
@@ -647,7 +642,7 @@ test "small type may go along with a line of its page, or on to the next page, a
   (old_depth, new_depth) = (each(3, 4), each(3, 4))
   (old_page, new_page) = (each(0..6), each(0..6))
   changes =
-    changes_between(with_small_type(old_depth, old_page), with_small_type(new_depth, new_page))
+    editions(with_small_type(old_depth, old_page), with_small_type(new_depth, new_page)).changes()
   is_in_order = changes.moves.all(move => move.is_in_order)
 
   // How many lines lie between its old page and its new one. It's negative if they share any.
@@ -661,10 +656,10 @@ test "text flows past footnotes, whatever share of the page they take" {
   (text_count, note_count) = (each(2..6), each(0..12))
   notes = List.filled_by(note_count, at => "_note{at}")
   lines = List.filled_by(20, at => "text of line {at}")
-  editions = [text_count, text_count - 1].map(cut => {
+  texts = [text_count, text_count - 1].map(cut => {
     "{(lines[..cut] + notes).join(";")}|{lines[cut..].join(";")}"
   })
 
-  changes = changes_between(editions[0], editions[1])
+  changes = editions(texts[0], texts[1]).changes()
   expect changes.words.is_empty() and changes.moves.all(move => move.is_in_order)
 }

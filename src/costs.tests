@@ -1,19 +1,15 @@
-import ./changes
-import ./page { Page }
+import ./editions { Editions, editions }
 import ./report
-import ./typesetter { resolved }
 
 // Gives each disturbance's pages, its sheets and those that it needs alone, all counted from 1.
-fn costed(old_text: Str, new_text: Str, pages_per_sheet: PagesPerSheet) -> List<Text> {
-  (before, after) = (resolved(old_text), resolved(new_text))
-  plan = sheets.plan(before, after, pages_per_sheet)
-  find(plan, changes.find(before, after, plan.changed_pages).ties).map(one => {
+fn sheets_needed(old_text: Str, new_text: Str, pages_per_sheet: PagesPerSheet) -> List<Text> {
+  editions(old_text, new_text, pages_per_sheet).disturbances().map(one => {
     [one.pages, one.sheets, one.sheets_alone].map(list => "{list.map(at => at + 1)}").join(" ")
   })
 }
 
 test "a disturbance comes first by sheets alone, then by sheets needed, and then by page" {
-  expect costed("a p|b;c|d|e p|f|g p|h p|i;j|k|l", "a x|b|c;d|e x|f|g x|h x|i|j;k|l", 2) == [
+  expect sheets_needed("a p|b;c|d|e p|f|g p|h p|i;j|k|l", "a x|b|c;d|e x|f|g x|h x|i|j;k|l", 2) == [
     "[8, 9] [4, 5] [5]",
     "[6] [3] [3]",
     "[2, 3] [1, 2] []",
@@ -21,15 +17,15 @@ test "a disturbance comes first by sheets alone, then by sheets needed, and then
     "[4] [2] []",
     "[7] [4] []",
   ]
-  expect costed("a p|b|c;d|e;f|g", "a x|b|c|d;e|f;g", 2)
+  expect sheets_needed("a p|b|c;d|e;f|g", "a x|b|c|d;e|f;g", 2)
     == ["[3, 4, 5] [2, 3] [2, 3]", "[1] [1] [1]"]
-  expect costed("a|b;c|d|e p|f|g|h p", "a|b|c;d|e x|f|g|h x", 2)
+  expect sheets_needed("a|b;c|d|e p|f|g|h p", "a|b|c;d|e x|f|g|h x", 2)
     == ["[2, 3] [1, 2] [1]", "[7] [4] [4]", "[4] [2] []"]
 }
 
 test "a sheet that's dropped costs nothing, unlike one that's only emptied" {
-  expect costed("a|b|c|d|e", "a|b|c", 2) == ["[4, 5] [2] [2]"]
-  expect costed("a|b|c", "a|b", 2) == ["[3] [] []"]
+  expect sheets_needed("a|b|c|d|e", "a|b|c", 2) == ["[4, 5] [2] [2]"]
+  expect sheets_needed("a|b|c", "a|b", 2) == ["[3] [] []"]
 }
 
 // A book is drawn as both editions at once. No word is in it twice, so there's no doubt what
@@ -83,7 +79,7 @@ fn Drawn.new_head(self, page: Int) -> Str {
   if head == "Title" and titles.count(is_title => is_title) < 2 { "Head" } else { head }
 }
 
-fn Drawn.edition(self, is_new: Bool) -> List<Page> {
+fn Drawn.text(self, is_new: Bool) -> Text {
   margin = ";".repeat(20)  // This sets a head apart, however widely the text is spaced.
   var pages = List<Text>()
   for at, body in @bodies(is_new) {
@@ -93,7 +89,7 @@ fn Drawn.edition(self, is_new: Bool) -> List<Page> {
     pages.push("{head}{margin}{body}{gap}{note.replace("#", "{at}")}{margin}#{at + 1}")
   }
 
-  resolved(pages.join("|"))
+  pages.join("|")
 }
 
 // Returns the pages of each unchanged word, and of each run of changed ones, in both editions.
@@ -154,9 +150,8 @@ fn corrections_in(details: Str) -> List<(Int, Text)> {
 test "the disturbances are what was done to the book, and list all of compare's corrections" (
   drawn: Drawn,
 ) {
-  (before, after) = (drawn.edition(false), drawn.edition(true))
-  plan = sheets.plan(before, after, 2)
-  changed = changes.find(before, after, plan.changed_pages)
+  both = editions(drawn.text(false), drawn.text(true), 2)
+  (plan, changed) = (both.plan, both.changes())
   found = find(plan, changed.ties)
   expect found.map(one => one.pages).sorted() == drawn.disturbances(plan.changed_pages)
 
@@ -177,9 +172,9 @@ test "putting a disturbance's pages back clears just the sheets that it needs al
   drawn: Drawn,
   size: SmallSheet,
 ) {
-  (before, after) = (drawn.edition(false), drawn.edition(true))
-  plan = sheets.plan(before, after, size)
-  found = find(plan, changes.find(before, after, plan.changed_pages).ties)
+  both = editions(drawn.text(false), drawn.text(true), size)
+  Editions { before, after, plan } = both
+  found = both.disturbances()
   expect found.flat_map(one => one.pages).sorted() == plan.changed_pages
   expect found.map(one => (-one.sheets_alone.size, -one.sheets.size, one.pages)).is_sorted()
 

@@ -1,11 +1,6 @@
-import ./pairing { pair_lines }
-import ./sheets
-import ./typesetter { resolved }
+import ./editions { editions }
 
-fn flow_of(old_text: Str, new_text: Str) -> Flow {
-  (before, after) = (resolved(old_text), resolved(new_text))
-  follow(pair_lines(before, after, sheets.plan(before, after, 1).changed_pages))
-}
+fn flow_of(old_text: Str, new_text: Str) -> Flow { follow(editions(old_text, new_text).paired()) }
 
 fn passages(old_text: Str, new_text: Str) -> Text {
   flow_of(old_text, new_text).passages.map(passage => "{passage.before}>{passage.after}").join(" ")

@@ -1,12 +1,9 @@
-import ./changes
-import ./sheets
-import ./typesetter { resolved }
+import ./editions { editions }
 
 // Gives the pages of each disturbance, counted from 1.
 fn grouped(old_text: Str, new_text: Str) -> Text {
-  (before, after) = (resolved(old_text), resolved(new_text))
-  changed = sheets.plan(before, after, 1).changed_pages
-  groups = find(changed, changes.find(before, after, changed).ties)
+  both = editions(old_text, new_text)
+  groups = find(both.plan.changed_pages, both.changes().ties)
   "{groups.map(pages => pages.map(page => page + 1))}"
 }
 

@@ -1,10 +1,8 @@
-import ./sheets
-import ./typesetter { resolved }
+import ./editions { editions }
 
 // For each new line, gives the page and line of its partner, from 1, or a dash.
 fn partners(old_text: Str, new_text: Str) -> Text {
-  (before, after) = (resolved(old_text), resolved(new_text))
-  pairing = pair_lines(before, after, sheets.plan(before, after, 1).changed_pages)
+  pairing = editions(old_text, new_text).paired()
   pairing.after
     .map(line => {
       index = line.partner else return "-"

@@ -1,10 +1,9 @@
-import ./typesetter { resolved }
+import ./editions { editions }
 
 // Returns the report's lines, without their indents.
 fn explained(old_text: Str, new_text: Str) -> List<Text> {
-  (before, after) = (resolved(old_text), resolved(new_text))
-  plan = sheets.plan(before, after, 1)
-  text = details(plan, changes.find(before, after, plan.changed_pages))
+  both = editions(old_text, new_text)
+  text = details(both.plan, both.changes())
   text.lines().filter(line => not line.is_empty()).map(line => copy line.trim())
 }
 
@@ -90,7 +89,7 @@ table Piece | text: Str {
 test "every changed page is explained, and no other" (before: List<Piece>, after: List<Piece>) {
   old_text = before.map(piece => piece.text).join("")
   new_text = after.map(piece => piece.text).join("")
-  changed = sheets.plan(resolved(old_text), resolved(new_text), 1).changed_pages
+  changed = editions(old_text, new_text).plan.changed_pages
   lines = explained(old_text, new_text)
   headings = lines.filter(line => line.starts_with("Page ")).map(line => copy line.cut(':').0)
   expect headings == changed.map(page => "Page {page + 1}")
@@ -264,11 +263,10 @@ test "a footnote's mark that's raised that far reflows with its word" {
   ) == ["Page 1: text only moved", "lines 1-2 reflowed"]
 }
 
+// Returns the lines that `costs` prints above its summary, without their indents.
 fn costed(old_text: Str, new_text: Str) -> List<Text> {
-  (before, after) = (resolved(old_text), resolved(new_text))
-  plan = sheets.plan(before, after, 1)
-  found = changes.find(before, after, plan.changed_pages)
-  disturbances(costs.find(plan, found.ties), found).lines().map(line => copy line.trim())
+  both = editions(old_text, new_text)
+  disturbances(both.disturbances(), both.changes()).lines().map(line => copy line.trim())
 }
 
 test "a disturbance lists its corrections by page and line, whatever their kind" {
@@ -295,8 +293,7 @@ test "in any layout, a page whose words changed has its corrections listed, or d
 ) {
   old_text = before.map(piece => piece.text).join("")
   new_text = after.map(piece => piece.text).join("")
-  (old_pages, new_pages) = (resolved(old_text), resolved(new_text))
-  ties = changes.find(old_pages, new_pages, sheets.plan(old_pages, new_pages, 1).changed_pages).ties
+  ties = editions(old_text, new_text).changes().ties
   items = costed(old_text, new_text)
 
   var page = 0
@@ -350,8 +347,7 @@ test "costs lists every changed word, unless each line that holds it recurs" (
 ) {
   var after: List<Rows> = copy before
   for (page, at, row) in edits.first_items(4) { after[Int(page) % after.size][at % 6] = row }
-  (old_pages, new_pages) = (resolved(set_rows(before)), resolved(set_rows(after)))
-  found = changes.find(old_pages, new_pages, sheets.plan(old_pages, new_pages, 1).changed_pages)
+  found = editions(set_rows(before), set_rows(after)).changes()
   items = costed(set_rows(before), set_rows(after))
 
   for change in found.words {

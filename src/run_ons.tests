@@ -1,13 +1,10 @@
-import ./changes
-import ./sheets
-import ./typesetter { resolved }
+import ./editions { editions }
 
 // Gives the stretches of pages that are tied together, counted from 1. They have to be the same
 // when the correction is taken back.
 fn spans(one: Str, other: Str) -> Text {
   [forward, back] = [(one, other), (other, one)].map(((old_text, new_text)) => {
-    (before, after) = (resolved(old_text), resolved(new_text))
-    ties = changes.find(before, after, sheets.plan(before, after, 1).changed_pages).ties
+    ties = editions(old_text, new_text).changes().ties
     ties.spans.keys().sorted().map(((first, last)) => "{first + 1}-{last + 1}").join(" ")
   }) else panic("there are two ways")
 

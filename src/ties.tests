@@ -1,11 +1,8 @@
-import ./changes
-import ./sheets
-import ./typesetter { resolved }
+import ./editions { editions }
 
 // Lists the kinds of tie that aren't empty, with their pages counted from 1.
-fn found(old_text: Str, new_text: Str) -> Text {
-  (before, after) = (resolved(old_text), resolved(new_text))
-  ties = changes.find(before, after, sheets.plan(before, after, 1).changed_pages).ties
+fn ties_between(old_text: Str, new_text: Str) -> Text {
+  ties = editions(old_text, new_text).changes().ties
   parts = [
     ("text", ties.text_pages.keys().sorted().map(page => "{page + 1}")),
     ("margin", ties.margin_pages.keys().sorted().map(page => "{page + 1}")),
@@ -17,21 +14,22 @@ fn found(old_text: Str, new_text: Str) -> Text {
 }
 
 test "text that goes to another page in order ties the two, as lines, words or a changed word" {
-  expect found("a;b;c|d", "a;b|c;d") == "text 1 2, span 1-2"
-  expect found("||a b", "a b") == "text 1 3, span 1-3"
-  expect found("a b|c", "a|b c") == "text 1 2, span 1-2"
-  expect found("a teh|b", "a|the b") == "text 1 2, span 1-2"
-  expect found("a;b;c;_p _q _r _s|d;e;f", "a;b;c|d;e;f;_p _q _r _s") == "text 1 2, span 1-2"
+  expect ties_between("a;b;c|d", "a;b|c;d") == "text 1 2, span 1-2"
+  expect ties_between("||a b", "a b") == "text 1 3, span 1-3"
+  expect ties_between("a b|c", "a|b c") == "text 1 2, span 1-2"
+  expect ties_between("a teh|b", "a|the b") == "text 1 2, span 1-2"
+  expect ties_between("a;b;c;_p _q _r _s|d;e;f", "a;b;c|d;e;f;_p _q _r _s") == "text 1 2, span 1-2"
 }
 
 test "text that stays on its page ties nothing" {
-  expect found("a teh|b|c d;e|f", "a the|~b|c;d e|f") == "text 1 2 3"
+  expect ties_between("a teh|b|c d;e|f", "a the|~b|c;d e|f") == "text 1 2 3"
 }
 
 test "a line that's out of order is a jump, even from a margin" {
-  expect found("x;a;b;c|d|y", "x|d|a;b;c;y") == "text 1 3, jump 1>3"
-  expect found("a;b;c;d;e", "d;e;a;b;c") == "text 1"
-  expect found("p q r s;;a;b|;;c;d|;;e;f", ";;a;b|;;c;d|p q r s;;e;f") == "text 1 3, jump 1>3"
+  expect ties_between("x;a;b;c|d|y", "x|d|a;b;c;y") == "text 1 3, jump 1>3"
+  expect ties_between("a;b;c;d;e", "d;e;a;b;c") == "text 1"
+  expect ties_between("p q r s;;a;b|;;c;d|;;e;f", ";;a;b|;;c;d|p q r s;;e;f")
+    == "text 1 3, jump 1>3"
 }
 
 test "a head or a page number that changes, slides or is respaced isn't text, while it recurs" {
@@ -42,7 +40,7 @@ test "a head or a page number that changes, slides or is respaced isn't text, wh
     ("", "margin 1 3"),
     ("Pumps and pipe", "text 1, margin 3"),
   )
-  expect found(
+  expect ties_between(
     "Pumps and pipes;;a;b;;1|Pumps and pipes;;c;d;;2|Pumps and pipes;;e;f;;3",
     "{head};;a;b;;1|Pumps and pipes;;c;d;;2|Pumps and pipes;;e;f;;4",
   ) == ties
@@ -51,11 +49,11 @@ test "a head or a page number that changes, slides or is respaced isn't text, wh
 test "a head that goes to another page ties nothing" {
   (head, ties) =
     each(("p q r s", "margin 1 2"), ("p~ q r s", "margin 1 2"), ("p q r x", "text 2, margin 1"))
-  expect found("p q r s;;a;b|;;c;d|p q r s;;e;f", ";;a;b|{head};;c;d|p q r s;;e;f") == ties
+  expect ties_between("p q r s;;a;b|;;c;d|p q r s;;e;f", ";;a;b|{head};;c;d|p q r s;;e;f") == ties
 }
 
 test "a head that moves together with its page's text is still a head" {
-  expect found("Pumps;;a;b", "~Pumps;;~a;~b") == "text 1, margin 1"
+  expect ties_between("Pumps;;a;b", "~Pumps;;~a;~b") == "text 1, margin 1"
 }
 
 test "heads and numbers that only one edition has are told from short paragraphs by recurring" {
@@ -65,11 +63,11 @@ test "heads and numbers that only one edition has are told from short paragraphs
     ("Pumps;;a;b|Valves;;c;d|Pumps;;e;f", "text 2, margin 1 3"),
     (";;a;b;;1|;;c;d;;2|;;e;f;;3", "margin 1 2 3"),
   )
-  expect found(bare, furnished) == ties and found(furnished, bare) == ties
-  expect found(bare, ";;a;b;;So far|;;c;d|;;e;f;;The end") == "text 1 3"
-  expect found("a;b;;the end", "x;a;b;;the finish") == "text 1"
+  expect ties_between(bare, furnished) == ties and ties_between(furnished, bare) == ties
+  expect ties_between(bare, ";;a;b;;So far|;;c;d|;;e;f;;The end") == "text 1 3"
+  expect ties_between("a;b;;the end", "x;a;b;;the finish") == "text 1"
 }
 
 test "changed words that are partly in a head are text" {
-  expect found(";;teh a;b|;;c;d", "Pumps;;the a;b|Pumps;;c;d") == "text 1, margin 2"
+  expect ties_between(";;teh a;b|;;c;d", "Pumps;;the a;b|Pumps;;c;d") == "text 1, margin 2"
 }

@@ -1,12 +1,9 @@
-import ./pairing { pair_lines }
-import ./sheets
-import ./typesetter { resolved }
+import ./editions { editions }
 
 fn spelled(words: [PlacedWord]) -> Text { words.map(each => each.word.text()).join(" ") }
 
 fn edits(old_text: Str, new_text: Str) -> Text {
-  (before, after) = (resolved(old_text), resolved(new_text))
-  paired = pair_lines(before, after, sheets.plan(before, after, 1).changed_pages)
+  paired = editions(old_text, new_text).paired()
   found = flow.follow(paired).passages.flat_map(passage => compare(paired, passage).edits)
   found.map(change => "{spelled(change.removed)}>{spelled(change.added)}").join(", ")
 }
