@@ -1,5 +1,9 @@
 import random
 import ./editions { Editions, editions }
+import ./layouts {
+  Chapters, Depth, Furniture, Layout, Measure, PageCount, bound, font_and_letters, furnished,
+  lines_of, page_count, typeset, with_small_type, with_titles,
+}
 import ./report
 
 fn at(page: Int, line: Int) -> Place { Place { page, line } }
@@ -43,61 +47,6 @@ test "an edit that covers several pages is told a page at a time" {
     and (was.place, now.place) == (at(1, 0), at(1, 0))
 }
 
-type Measure = Int where 8 <= it <= 30
-type Depth = Int where 1 <= it <= 6
-data Layout { measure: Measure, depth: Depth, hyphenates: Bool }
-
-fn font_and_letters(word: Str) -> (Str, Str) {
-  letters = word.trim_prefix("/").trim_prefix("_")
-  (word[..word.size - letters.size], letters)
-}
-
-// Breaks words into lines. One that starts with `/` or `_` keeps that font when it's hyphenated.
-fn lines_of(words: [Text], layout: Layout) -> List<Text> {
-  var lines = List<Text>(), line = ""
-  for word in words {
-    (font, letters) = font_and_letters(word)
-    room = layout.measure - line.size
-    if letters.size <= room or line.is_empty() {
-      line += "{word} "
-    } else if layout.hyphenates and room >= 3 {
-      (start, rest) = (letters[..room - 1], letters[room - 1..])
-      lines.push("{line}{font}{start.trim_suffix("-")}{hyphen_between(start, rest)}")
-      line = "{font}{rest.trim_prefix("-")} "
-    } else {
-      lines.push(replace(edit line, "{word} "))
-    }
-  }
-
-  lines + [line]
-}
-
-// A word is broken at its own hyphen, or by one between two letters, or else by a soft hyphen.
-fn hyphen_between(start: Str, rest: Str) -> Text {
-  (left, right) = (start[start.size - 1], rest[0])
-  if left == '-' or right == '-' or (left.is_letter() and right.is_letter()) {
-    "-"
-  } else {
-    "\u{ad}"
-  }
-}
-
-// Sets words on pages that have a running head and a page number. Each page has room for two of
-// the lines in `footnotes`.
-fn typeset(words: [Text], layout: Layout, footnotes: [Text] = []) -> Text {
-  lines = lines_of(words, layout)
-  count = max(lines.size.ceil_div(layout.depth), footnotes.size.ceil_div(2))
-  pages = List.filled_by(count, page => {
-    "Head;;{share_of(lines, page, layout.depth)};{share_of(footnotes, page, 2)};;#{page + 1}"
-  })
-
-  pages.join("|")
-}
-
-fn share_of(lines: [Text], page: Int, depth: Int) -> Text {
-  List.filled_by(depth, row => copy (lines.get(page * depth + row) else "")).join(";")
-}
-
 // Returns what's said to be removed, and what's said to be added.
 fn reported_phrases(changes: Changes) -> (List<Phrase>, List<Phrase>) {
   var removed = List<Phrase>(), added = List<Phrase>()
@@ -138,12 +87,11 @@ test "one correction is all that's reported, however the text then reflows" (
   var corrected = copy words
   corrected[Int(position) % count] = "FIXED"
 
-  var old_text = typeset(words, layout)
-  var new_text = typeset(corrected, Layout { ..layout, measure: new_measure })
-  if is_padded {
-    pad(edit old_text, page_count(new_text), layout.depth)
-    pad(edit new_text, page_count(old_text), layout.depth)
-  }
+  new_layout = Layout { ..layout, measure: new_measure }
+  longest = max(page_count(typeset(words, layout)), page_count(typeset(corrected, new_layout)))
+  min_pages = if is_padded { longest } else { 0 }
+  old_text = typeset(words, layout, min_pages: min_pages)
+  new_text = typeset(corrected, new_layout, min_pages: min_pages)
 
   changes = editions(old_text, new_text).changes()
   (removed, added) = reported_words(changes)
@@ -158,20 +106,11 @@ fn body_letters(words: [Text]) -> Text {
   words.filter(word => not is_furniture(word)).join("").replace("-", "").replace("\u{ad}", "")
 }
 
-fn page_count(text: Str) -> Int { text.count("|") + 1 }
-
 // The heads and numbers of the pages that `text` has, and `other` hasn't.
 fn extra_furniture(text: Str, other: Str) -> List<Text> {
   var words = List<Text>()
   for number in page_count(other) + 1..=page_count(text) { words += ["Head", "#{number}"] }
   words
-}
-
-// Adds pages that have only a head and a number.
-fn pad(edit text: Text, last_page: Int, depth: Int) {
-  for number in page_count(text) + 1..=last_page {
-    text += "|Head;{";".repeat(depth + 2)};;#{number}"
-  }
 }
 
 // Puts some words in italics, and gives some a hyphen of their own, inside or at the end.
@@ -365,12 +304,6 @@ fn chapter(name: Str, leaves: [Leaf]) -> List<Text> {
   List.filled_by(all.size, at => all[at].text.replace("#", "{name}{at}"))
 }
 
-// Gives the pages heads and numbers. A line that's respaced can't be paired by its looks.
-fn bound(pages: [Text], is_respaced: Bool) -> Text {
-  text = List.filled_by(pages.size, at => "Head;;{pages[at]};;#{at + 1}").join("|")
-  if is_respaced { text.replace(" on ", " on~ ") } else { text }
-}
-
 // The phrases are the pages of `text`, which begins on page `first`.
 fn expect_pages_of(phrases: [Phrase], text: [Text], first: Int) {
   var pages = List<(Int, Text)>()
@@ -397,8 +330,11 @@ test "a chapter that's added or cut changes no other, whatever lines the book re
   }
 
   end = chapter("end", Leaf.all)
-  one = bound(start + middle + cut + end, false)
-  other = bound(start + added + middle + end, is_respaced)
+  one = bound(start + middle + cut + end)
+  var other = bound(start + added + middle + end)
+
+  // A line that's respaced can't be paired by its looks.
+  if is_respaced { other = other.replace(" on ", " on~ ") }
   changes = (if is_undone { editions(other, one) } else { editions(one, other) }).changes()
   expect changes.moves.all(move => move.is_in_order)
 
@@ -534,21 +470,6 @@ test "no change is passed off as movement among hyphens, footnotes and italics" 
   expect text.contains("out of order") == changes.moves.any(move => not move.is_in_order)
 }
 
-data Furniture { has_head: Bool, has_number: Bool }
-
-// Five pages show where the heads and numbers are, and `last` follow them. A head has its page's
-// number in it. `gap` respaces the text, so that no line of it is paired.
-fn furnished(last: [Furniture], title: Str, gap: Str) -> Text {
-  all = List.filled(5, Furniture { has_head: true, has_number: true }) + last
-  pages = List.filled_by(all.size, at => {
-    head = if at < 5 { "Manual" } else if all[at].has_head { "{title} {at + 1}" } else { "" }
-    number = if all[at].has_number { "{at + 1}" } else { "" }
-    "{head};;a{at}{gap} b;c{at}{gap} d;e{at}{gap} f;;{number}"
-  })
-
-  pages.join("|")
-}
-
 test "a head or a number that one edition lacks is removed or added whole, on its own page" (
   last: [(Furniture, Furniture); 3],
 ) {
@@ -588,23 +509,6 @@ test "an edition's numbers don't become heads that only the other edition has" {
   expect changes.words.map(told).sorted() == ["1: 1>", "2: 2>", "2: >Pumps", "3: >Pumps"]
 }
 
-type PageCount = Int where 0 <= it <= 3
-data Chapter { pages_after_first: PageCount, has_long_title: Bool }
-type Chapters = List<Chapter> where 1 <= it.size <= 5
-
-// Each title stands part of the way down its chapter's first page, between two rows of the others.
-fn with_titles(chapters: [Chapter], titles: [Text]) -> Text {
-  var pages = List<Text>()
-  for at, chapter in chapters {
-    pages.push(";;{titles[at]};;a{at};b{at}")
-    for page in 0..chapter.pages_after_first {
-      pages.push(List.filled_by(6, row => "c{at}.{page}.{row}").join(";"))
-    }
-  }
-
-  pages.join("|")
-}
-
 test "chapters' titles are compared as text, wherever their pages go" (
   chapters: Chapters,
   swapped: (u8, u8),
@@ -628,14 +532,6 @@ test "chapters' titles are compared as text, wherever their pages go" (
     // With fewer pages of plain text than that, the titles can't be told from running heads.
     expect has_only_moved
   }
-}
-
-// Sets 24 lines on pages of this depth, with a line of small type at the foot of one page.
-fn with_small_type(depth: Int, page: Int) -> Text {
-  lines = List.filled_by(24, at => "text of line {at}")
-  var pages = lines.chunks(depth).map(rows => rows.join(";"))
-  pages[page] += ";_one _small _last _line"
-  pages.join("|")
 }
 
 test "small type may go along with a line of its page, or on to the next page, and no further" {

@@ -5,6 +5,7 @@ import server/scenarios {
   CommandResult, check_all_or_nothing, check_concurrent, read_file, read_file_bytes, run_command,
   write_file,
 }
+import ./layouts { numbered }
 import ./typesetter { book, book_of, font_with, page_of, select, usual_fonts }
 
 fn with_files(files: [(Str, List<u8>)], scene: fn()) {
@@ -962,11 +963,6 @@ test "costs gives a long addition as just its words, a page at a time" with scen
         """,
     }
   })
-}
-
-// Gives each page its number, below three lines of text.
-fn numbered(pages: [Str]) -> Text {
-  List.filled_by(pages.size, at => "{pages[at]};;;;{at + 1}").join("|")
 }
 
 test "chapters have only moved, though a notice lands where another was" with scenarios {
