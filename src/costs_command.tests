@@ -384,3 +384,56 @@ test "chapters have only moved, though a notice lands where another was" with sc
     expect not run_command("compare old new").stdout.contains("Page 4")
   })
 }
+
+test "an added chapter's notice isn't listed if its page looks the same" with scenarios {
+  notice = "this page is left blank"
+  before = "choose a pump;by its lift|{notice}|open the valve;start the motor|{notice}"
+  after = "wear thick gloves;tie back hair|{notice}|{before}"
+  with_editions(before, after, () => {
+    expect run_command("costs old new -p 2") == CommandResult {
+      stdout: """
+        Disturbance 1 (pages 1, 3, 5-6) needs 3 sheets, 3 for it alone
+          page 1, lines 1-2: added "wear thick gloves tie back hair"
+
+        The book had 4 pages, and now has 6.
+        4 pages look different: 1, 3, 5-6.
+        Remake 3 of 3 sheets:
+          sheet 1, pages 1-2, for disturbance 1
+          sheet 2, pages 3-4, for disturbance 1
+          sheet 3, pages 5-6, for disturbance 1
+
+        """,
+    }
+  })
+}
+
+test "of the heads that an edition adds, only one that doesn't recur is listed" with scenarios {
+  before = [
+    ";;choose a pump;by its lift",
+    ";;open the valve;start the motor",
+    ";;stop at noon;drain the casing",
+  ].join("|")
+  after = [
+    "Pumps;;choose a pump;by its lift",
+    "Valves;;open the valve;start the motor",
+    "Pumps;;stop at noon;drain the casing",
+  ].join("|")
+  with_editions(before, after, () => {
+    expect run_command("costs old new -p 1") == CommandResult {
+      stdout: """
+        Disturbance 1 (pages 1, 3) needs 2 sheets, 2 for it alone
+          heads or page numbers differ on pages 1, 3
+
+        Disturbance 2 (page 2) needs 1 sheet, 1 for it alone
+          page 2, line 1: added "Valves"
+
+        3 pages look different: 1-3.
+        Remake 3 of 3 sheets:
+          sheet 1, page 1, for disturbance 1
+          sheet 2, page 2, for disturbance 2
+          sheet 3, page 3, for disturbance 1
+
+        """,
+    }
+  })
+}

@@ -1,7 +1,7 @@
 // Runs the real main on a simulated machine. out_file.tests, warnings.tests and costs_command.tests
 // do too, with the helpers that are here.
 import server/scenarios { CommandResult, read_file_bytes, run_command, write_file }
-import ./typesetter { book, book_of, page_of, select, usual_fonts }
+import ./typesetter { book, book_of, down, font, page_of, right, select, set, usual_fonts }
 
 pub fn with_files(files: [(Str, List<u8>)], scene: fn()) {
   scenarios.run(main, autostart: false, () => {
@@ -200,5 +200,121 @@ test "a page number that goes hasn't become another page's head" with scenarios 
 
         """,
     }
+  })
+}
+
+test "compare says how a word is set differently" with scenarios {
+  before = "Never run it dry;keep it clean;let x^2"
+  after = "/Never run it dry;keep it clean;let x_2"
+  with_editions(before, after, () => {
+    expect run_command("compare old new") == CommandResult {
+      stdout: """
+        Page 1: words changed
+          line 1: "Never" went from Roman 10 to Italic 10
+          line 3: "x2" has letters raised, lowered or in another font
+
+        1 page looks different: 1.
+        Remake 1 of 1 sheet:
+          sheet 1, pages 1-16
+
+        """,
+    }
+  })
+}
+
+test "other commands and font numbers change no page, but a move of one unit does" with scenarios {
+  // The second line is set first, the first is set in pieces, and "open" is struck twice.
+  pieces = [(24, 0, "start the pump"), (12, 43, "valve"), (12, 0, "open the"), (12, 0, "open")]
+  shuffled = pieces.flat_map(((y, x, words)) => {
+    typesetter.save
+      + select(7)
+      + right(x)
+      + down(y)
+      + concat([words]).replace(" ", right(4))
+      + typesetter.restore
+  })
+
+  new_fonts = usual_fonts() + font(7, "Roman", 10)
+  files = [
+    ("old", book("open the valve;start the pump|check the oil")),
+    ("new", book_of(new_fonts, [shuffled, page_of(["~check the oil"])])),
+  ]
+
+  with_files(files, () => {
+    expect run_command("compare old new -p 1") == CommandResult {
+      stdout: """
+        Page 2: text only moved
+          line 1 slid right 1
+
+        1 page looks different: 2.
+        Remake 1 of 2 sheets:
+          sheet 2, page 2
+
+        """,
+    }
+  })
+}
+
+test "a line spills past a footnote, a page number and a head" with scenarios {
+  before = [
+    "Pumps;;open the main valve;start the pump motor;watch the oil gauge;_1 _see _the _manual;;1",
+    "Pumps;;note the water flow;stop it at noon;;;;2",
+  ].join("|")
+  after = [
+    "Pumps;;wear your thick gloves;open the main valve;start the pump motor;_1 _see _the _manual;;1",
+    "Pumps;;watch the oil gauge;note the water flow;stop it at noon;;;2",
+  ].join("|")
+  with_editions(before, after, () => {
+    expect run_command("compare old new") == CommandResult {
+      stdout: """
+        Page 1: words changed
+          line 2: added "wear your thick gloves"
+          lines 3-4 slid down 12
+          old line 4 spilled onto page 2
+
+        Page 2: text only moved
+          line 2 came from page 1
+          lines 3-4 slid down 12
+
+        2 pages look different: 1-2.
+        Remake 1 of 1 sheet:
+          sheet 1, pages 1-16
+
+        """,
+    }
+  })
+}
+
+test "compare reports swapped lines, and a page that's cut" with scenarios {
+  before = "open the valve;start the motor;watch the gauge;wear thick gloves;tie back hair"
+    + "|old price list"
+  after = "wear thick gloves;tie back hair;open the valve;start the motor;watch the gauge"
+  with_editions(before, after, () => {
+    expect run_command("compare old new -p 1") == CommandResult {
+      stdout: """
+        Page 1: lines changed order
+          lines 1-2 slid up 36, out of order
+          lines 3-5 slid down 24
+
+        Page 2: words changed
+          old line 1: removed "old price list"
+
+        The book had 2 pages, and now has 1.
+        2 pages look different: 1-2.
+        Remake 1 of 1 sheet:
+          sheet 1, page 1
+        Drop 1 sheet, past the end of the new edition:
+          sheet 2, page 2
+
+        """,
+    }
+  })
+}
+
+test "an edition with one wrong byte isn't compared" with scenarios {
+  damaged = book("check teh oil").replace(set('k'), set('t'))
+  with_files([("old", book("check teh oil")), ("new", damaged)], () => {
+    expect run_command("compare old new")
+      == refusal(1, "new: its checksum is wrong, so it's damaged or cut short")
   })
 }
