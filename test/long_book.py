@@ -1,26 +1,23 @@
 #!/usr/bin/env python3
 """Runs the built program on a book of over 1,000 pages, whose corrections are known."""
 import copy
-import os
 import random
 import re
 import struct
-import subprocess
 import sys
-import time
 import zlib
 
 sys.dont_write_bytecode = True
-from typesetter import block, encode, paginate, varint
+from harness import corrections_in, draw_words, run, write_book
+from typesetter import encode, paginate, varint
 
 MEASURE, DEPTH, PAGES_PER_SHEET = 36000, 40, 16
 rng = random.Random(1)
 vocabulary = ["".join(rng.choices("etaoinshrdlumw", k=rng.randint(1, 9))) for _ in range(5000)]
-frequency = [1 / rank for rank in range(1, len(vocabulary) + 1)]
 
 
 def chapter(number):
-    words = rng.choices(vocabulary, frequency, k=14000)
+    words = draw_words(rng, vocabulary, 14000)
     cuts = [0] + sorted(rng.sample(range(1, len(words)), 150)) + [len(words)]
     return f"Chapter {number}", [" ".join(words[a:b]) for a, b in zip(cuts, cuts[1:])]
 
@@ -30,12 +27,9 @@ def compare(name, old_pages, new_pages):
 
     Returns the report, and the disturbances that costs finds.
     """
-    with open("new.book", "wb") as book:
-        book.write(encode(new_pages, backwards=True))
-    start = time.time()
-    command = [os.environ["PROGRAM"], "compare", "old.book", "new.book", "-o", "out.redo"]
-    report = subprocess.run(command, check=True, capture_output=True, text=True).stdout
-    print(f"{name}: {len(old_pages)} and {len(new_pages)} pages in {time.time() - start:.1f} s")
+    print(f"{name}: {len(old_pages)} and {len(new_pages)} pages")
+    write_book("new.book", new_pages, backwards=True)
+    report = run("compare", "-o", "out.redo")
 
     def page_at(pages, index):
         return pages[index] if index < len(pages) else []
@@ -65,11 +59,7 @@ def numbers(ranges):
 
 def check_costs(report, changed):
     """Checks costs against compare's report. Returns each disturbance's pages and corrections."""
-    start = time.time()
-    command = [os.environ["PROGRAM"], "costs", "old.book", "new.book"]
-    output = subprocess.run(command, check=True, capture_output=True, text=True).stdout
-    *blocks, summary = output.split("\n\n")
-    print(f"  costs: {len(blocks)} disturbances in {time.time() - start:.1f} s")
+    *blocks, summary = run("costs").split("\n\n")
     assert re.sub(", for disturbance.*", "", summary) == report.split("\n\n")[-1]
 
     groups = [numbers(re.search(r"\(pages? (.*?)\)", text)[1]) for text in blocks]
@@ -81,7 +71,7 @@ def check_costs(report, changed):
         assert all(number in needed_by[sheet] for sheet in held)
         alone = [sheet for sheet in held if needed_by[sheet] == [number]]
         assert re.match(rf"Disturbance {number} .* {len(held)} sheets?, {len(alone)} for", text)
-    return [(pages, re.findall(r"^  page .*", text, re.M)) for text, pages in zip(blocks, groups)]
+    return [(pages, corrections_in(text)) for text, pages in zip(blocks, groups)]
 
 
 def changed_words(report):
@@ -100,8 +90,7 @@ def changed_words(report):
 first = [chapter(number) for number in range(1, 46)]
 old_pages = paginate(first, MEASURE, DEPTH)
 assert len(old_pages) > 1000
-with open("old.book", "wb") as book:
-    book.write(encode(old_pages))
+write_book("old.book", old_pages)
 
 report, _ = compare("other commands", old_pages, old_pages)
 assert report == "No page looks different.\nNo sheet has to be remade.\n"
@@ -128,8 +117,7 @@ compare("another book", old_pages, paginate([chapter(n) for n in range(1, 41)], 
 # Each page has a typo, and so is a disturbance by itself.
 leaves = [(f"Leaf {number}", [f"item {number} of teh list"]) for number in range(20000)]
 old_pages = paginate(leaves, MEASURE, DEPTH)
-with open("old.book", "wb") as book:
-    book.write(encode(old_pages))
+write_book("old.book", old_pages)
 mended = [(title, [text.replace("teh", "the")]) for title, [text] in leaves]
 _, disturbances = compare("a typo on each page", old_pages, paginate(mended, MEASURE, DEPTH))
 assert disturbances == [([n], [f'  page {n}, line 2: "teh" became "the"']) for n in range(1, 20001)]

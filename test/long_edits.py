@@ -1,23 +1,20 @@
 #!/usr/bin/env python3
 """Runs costs on long books that have had whole chapters added and cut."""
-import os
 import random
 import re
-import subprocess
 import sys
-import time
 
 sys.dont_write_bytecode = True
-from typesetter import LEADING, break_lines, encode
+from harness import corrections_in, draw_words, run, write_book
+from typesetter import LEADING, break_lines
 
 DEPTH, NOTICE = 40, "This page is intentionally left blank"
 rng = random.Random(1)
 vocabulary = [f"w{number}" for number in range(3000)]
-frequency = [1 / rank for rank in range(1, len(vocabulary) + 1)]
 
 
 def chapter(paragraph_count):
-    return [" ".join(rng.choices(vocabulary, frequency, k=100)) for _ in range(paragraph_count)]
+    return [" ".join(draw_words(rng, vocabulary, 100)) for _ in range(paragraph_count)]
 
 
 def bound(chapters, measure):
@@ -36,16 +33,12 @@ def bound(chapters, measure):
 
 def check(name, old_pages, new_pages, cut, added):
     """Checks that costs lists just the pages in these two ranges, if they look different."""
-    for path, pages in [("old.book", old_pages), ("new.book", new_pages)]:
-        with open(path, "wb") as book:
-            book.write(encode(pages))
-    start = time.time()
-    command = [os.environ["PROGRAM"], "costs", "old.book", "new.book"]
-    output = subprocess.run(command, check=True, capture_output=True, text=True).stdout
-    print(f"{name}: {len(old_pages)} and {len(new_pages)} pages in {time.time() - start:.1f} s")
+    print(f"{name}: {len(old_pages)} and {len(new_pages)} pages")
+    write_book("old.book", old_pages)
+    write_book("new.book", new_pages)
 
     listed = []
-    for line in re.findall(r"^  page .*", output, re.M):
+    for line in corrections_in(run("costs")):
         found = re.fullmatch(r'  page (\d+), .*: (removed|added) "(.*)"(?: \((\d+) words\))?', line)
         assert found, line
         listed.append((int(found[1]) - 1, found[2], int(found[4] or len(found[3].split()))))
