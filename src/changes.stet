@@ -134,15 +134,15 @@ fn WordChange.is_whole_page(self, paired: Pairing) -> Bool {
 fn Phrase.is_whole_page(self, lines: [BookLine]) -> Bool {
   start = lines.partition_point(line => line.place.page < @place.page)
   end = lines.partition_point(line => line.place.page <= @place.page)
-  text = lines[start..end].filter(line => line.role is not :margin)
+  text = lines[start..end].filter(line => not line.role.may_be_head())
   @words.size >= text.sum(line => line.line.words().size)
 }
 
 fn word_changes(paired: Pairing, change: Edit) -> List<WordChange> {
   removed = phrases(paired.before, change.removed)
   added = phrases(paired.after, change.added)
-  has_head_or_number = change.removed.any(word => paired.before[word.line].is_head_or_number)
-    or change.added.any(word => paired.after[word.line].is_head_or_number)
+  has_head_or_number = change.removed.any(word => paired.before[word.line].role.is_likely_head())
+    or change.added.any(word => paired.after[word.line].role.is_likely_head())
   if removed is [was] and added is [now] and not has_head_or_number { return [:replaced(was, now)] }
 
   // An edit that covers several pages is told a page at a time. So is one to a head or a page
@@ -168,7 +168,8 @@ fn word_changes(paired: Pairing, change: Edit) -> List<WordChange> {
 fn phrases(lines: [BookLine], words: [PlacedWord]) -> List<Phrase> {
   var found = List<Phrase>()
   for placed in words {
-    BookLine { place, is_recurring_head, .. } = lines[placed.line]
+    BookLine { place, role, .. } = lines[placed.line]
+    is_recurring_head = role.is_recurring_head()
     if edit found.last() is some(phrase)
         and phrase.place.page == place.page
         and place.line <= phrase.place.line + phrase.line_count {
@@ -241,7 +242,7 @@ fn Changes.add_move(edit self, paired: Pairing, pair: LinePair) {
 }
 
 fn Changes.tie_in_order(edit self, was: BookLine, now: BookLine) {
-  @ties.add(was.place.page, now.place.page, was.is_head_or_number and now.is_head_or_number)
+  @ties.add(was.place.page, now.place.page, was.role.is_likely_head() and now.role.is_likely_head())
 }
 
 // How the line below these would have moved, if it had moved with them.

@@ -11,7 +11,7 @@ import ./wording { PlacedWord }
 // Returns the new edition's index for each such pair.
 pub fn find(paired: Pairing, passable: Set<Int>) -> Set<Int> {
   loose = paired.without(loose_lines(paired, paired.changed_pages.union(passable)))
-  repeated = repeated_shapes(paired)
+  repeated = paired.repeated_shapes(_ => true)
   var doubted = Set<Int>(), cut = Set<Int>(), added = Set<Int>()
   for passage in flow.follow(loose).passages {
     comparison = wording.compare(loose, passage)
@@ -47,7 +47,7 @@ fn loose_lines(paired: Pairing, pages: Set<Int>) -> Set<Int> {
   var indexes = Set<Int>()
   for index, now in paired.after {
     was = paired.before[now.partner else continue]
-    if pages.has(now.place.page) and not (was.role is :margin and now.role is :margin) {
+    if pages.has(now.place.page) and not (was.role.may_be_head() and now.role.may_be_head()) {
       indexes.add(index)
     }
   }
@@ -66,26 +66,13 @@ fn swept_along(lines: [BookLine], words: [PlacedWord], repeated: Set<Int>) -> Li
 
 // Returns the pages whose text is all in the book elsewhere too.
 pub fn repeated_pages(paired: Pairing) -> Set<Int> {
-  repeated = repeated_shapes(paired)
+  repeated = paired.repeated_shapes(_ => true)
   var pages = Set<Int>()
   for page in paired.after.chunks_by(line => line.place.page) {
-    if page.all(line => line.role is :margin or repeated.has(line.shape_id)) {
+    if page.all(line => line.role.may_be_head() or repeated.has(line.shape_id)) {
       pages.add(page[0].place.page)
     }
   }
 
   pages
-}
-
-// Returns the shapes that either edition has more than once.
-fn repeated_shapes(paired: Pairing) -> Set<Int> {
-  var repeated = Set<Int>()
-  for lines in [paired.before[..], paired.after[..]] {
-    var seen = Set<Int>()
-    for line in lines {
-      if seen.has(line.shape_id) { repeated.add(line.shape_id) } else { seen.add(line.shape_id) }
-    }
-  }
-
-  repeated
 }

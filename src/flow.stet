@@ -22,7 +22,7 @@ pub fn follow(pairing: Pairing) -> Flow {
     pair = LinePair { old_index, new_index }
     if was.shape_id != now.shape_id {
       flow.passages.push(Passage { before: [old_index], after: [new_index] })
-    } else if was.role is :margin and now.role is :margin {
+    } else if was.role.may_be_head() and now.role.may_be_head() {
       margins.push(pair)
     } else if was.role is :footnote and now.role is :footnote {
       footnotes.push(pair)
@@ -62,7 +62,7 @@ fn mark_out_of_order(edit pairs: List<LinePair>, pairing: Pairing) {
 // if it passes text to reach another page, and none of its old page's text goes there too.
 fn mark_stray_margins(edit margins: List<LinePair>, pairing: Pairing, fixed_points: [LinePair]) {
   text_moves = Set.of(fixed_points.map(pair => pair.pages(pairing)))
-  repeated = repeated_margins(pairing.before).union(repeated_margins(pairing.after))
+  repeated = pairing.repeated_shapes(line => line.role.may_be_head())
   for edit pair in margins {
     (from, to) = pair.pages(pairing)
     pair.is_in_order = from == to
@@ -86,16 +86,6 @@ fn mark_stray_footnotes(
     (passed_from, passed_to) = fixed_points[min(old_rank, new_rank)].pages(pairing)
     if passed_from != from and passed_to != to { pair.is_in_order = false }
   }
-}
-
-// Returns the shapes that are in the margins more than once.
-fn repeated_margins(lines: [BookLine]) -> Set<Int> {
-  var counts = Map<Int, Int>()
-  for line in lines {
-    if line.role is :margin { counts.increment(line.shape_id) }
-  }
-
-  Set.of(counts.filter((_, count) => count > 1).keys())
 }
 
 fn LinePair.pages(self, pairing: Pairing) -> (Int, Int) {
@@ -150,7 +140,7 @@ fn passages_between(
   for end in fixed_points + [ends] {
     before = lines_left(pairing.before, start.old_index, end.old_index, passed)
     after = lines_left(pairing.after, start.new_index, end.new_index, passed)
-    (text, margins) = Passage { before, after }.split(pairing, line => line.is_surely_margin)
+    (text, margins) = Passage { before, after }.split(pairing, line => line.role.is_surely_head())
     passages += ([text] + margins.head_by_head(pairing)).filter(part => not part.is_empty())
     start = end
   }

@@ -24,9 +24,6 @@ pub data BookLine {
   role: Role,
   shape_id: Int,
   partner: Int? = none,
-  is_surely_margin: Bool = false,  // if so, it's never taken for text of the body that moved
-  is_head_or_number: Bool = false,  // it's surely in a margin, or is likely to be
-  is_recurring_head: Bool = false,  // it's a head or a number that's also on another page
   footnotes_before: Int = 0,  // how many lines of unchanged footnotes come before it in the book
 }
 
@@ -34,20 +31,17 @@ pub data BookLine {
 pub data Pairing { before: List<BookLine>, after: List<BookLine>, changed_pages: Set<Int> }
 
 pub fn pair_lines(before: [Page], after: [Page], changed_pages: [Int]) -> Pairing {
+  (old_pages, new_pages) = (before.map(lines.find), after.map(lines.find))
+  (old_roles, new_roles) = furniture.roles(old_pages, new_pages)
   var shapes = Map<Shape, Int>()
-  old_lines = book_lines(before, edit shapes)
-  new_lines = book_lines(after, edit shapes)
+  old_lines = book_lines(old_pages, old_roles, edit shapes)
+  new_lines = book_lines(new_pages, new_roles, edit shapes)
   changed = Set.of(changed_pages)
   var pairing = Pairing { before: old_lines, after: new_lines, changed_pages: changed }
-  confirm_margins(edit pairing.before, pairing.after)
-  confirm_margins(edit pairing.after, pairing.before)
-  mark_heads_and_numbers(edit pairing.before)
-  mark_heads_and_numbers(edit pairing.after)
-  pairing.mark_recurring_heads()
 
   // The surest evidence goes first. Runs come before body lines that are merely in the same spot,
   // since a sliding listing often puts one closing brace just where another was.
-  pairing.pair_in_place(line => line.role is :margin or not changed.has(line.place.page))
+  pairing.pair_in_place(line => line.role.may_be_head() or not changed.has(line.place.page))
   pairing.pair_margins()
   pairing.pair_runs()
   pairing.pair_in_place(_ => true)
@@ -67,11 +61,13 @@ pub fn Pairing.without(self, new_indexes: Set<Int>) -> Pairing {
   rest
 }
 
-fn book_lines(pages: [Page], edit shapes: Map<Shape, Int>) -> List<BookLine> {
-  lines_by_page = pages.map(page => lines.find(page))
-  roles = furniture.roles(lines_by_page)
+fn book_lines(
+  take pages: List<List<Line>>,
+  roles: [List<Role>],
+  edit shapes: Map<Shape, Int>,
+) -> List<BookLine> {
   var found = List<BookLine>()
-  for page_index, page in take lines_by_page {
+  for page_index, page in take pages {
     for index, line in take page {
       unused_id = shapes.size
       shape_id = shapes.get_or_insert(line.shape(), unused_id)
@@ -88,58 +84,18 @@ fn book_lines(pages: [Page], edit shapes: Map<Shape, Int>) -> List<BookLine> {
   found
 }
 
-// In one edition, a paragraph of one line can pass for a head or a page number. It's surely one if
-// the other edition has a margin on that baseline too, or has nothing on that page.
-fn confirm_margins(edit ours: List<BookLine>, theirs: [BookLine]) {
-  var margins = Set<Int>(), inked_pages = Set<Int>()
-  for line in theirs {
-    inked_pages.add(line.place.page)
-    if line.role is :margin { margins.add(line.line.baseline) }
-  }
-
-  for edit line in ours {
-    line.is_surely_margin = line.role is :margin
-      and (margins.has(line.line.baseline) or not inked_pages.has(line.place.page))
-  }
-}
-
-// A margin that only one edition has is still likely to be one if any line on its baseline recurs.
-fn mark_heads_and_numbers(edit lines: List<BookLine>) {
-  var seen = Set<(Int, List<Char>)>(), recurring = Set<Int>()
-  for line in lines {
-    if line.role is not :margin { continue }
-    key = furniture.end_key(line.line)
-    if seen.has(key) { recurring.add(line.line.baseline) } else { seen.add(key) }
-  }
-
-  for edit line in lines {
-    line.is_head_or_number = line.is_surely_margin or recurring.has(line.line.baseline)
-  }
-}
-
-// A line recurs if, apart from its digits, it's also on that baseline of another page, in either
-// edition.
-fn Pairing.mark_recurring_heads(edit self) {
-  var baselines = Set<Int>(), pages = Map<(Int, List<Char>), Set<Int>>()
-  for lines in [@before[..], @after[..]] {
-    for line in lines {
-      if line.is_head_or_number { baselines.add(line.line.baseline) }
+// Returns the shapes that one edition has more than once, among the lines that are counted.
+pub fn Pairing.repeated_shapes(self, is_counted: fn(BookLine) -> Bool) -> Set<Int> {
+  var repeated = Set<Int>()
+  for edition in [@before[..], @after[..]] {
+    var seen = Set<Int>()
+    for line in edition {
+      if not is_counted(line) { continue }
+      if seen.has(line.shape_id) { repeated.add(line.shape_id) } else { seen.add(line.shape_id) }
     }
   }
 
-  for lines in [@before[..], @after[..]] {
-    for line in lines {
-      if not baselines.has(line.line.baseline) { continue }
-      pages.get_or_insert(furniture.end_key(line.line), Set()).add(line.place.page)
-    }
-  }
-
-  for edit line in @before { line.mark_if_recurring(pages) }
-  for edit line in @after { line.mark_if_recurring(pages) }
-}
-
-fn BookLine.mark_if_recurring(edit self, pages: Map<(Int, List<Char>), Set<Int>>) {
-  @is_recurring_head = @is_head_or_number and pages[furniture.end_key(@line)].size > 1
+  repeated
 }
 
 fn Pairing.count_footnotes(edit self) {
@@ -172,7 +128,8 @@ fn Pairing.pair_if_free(edit self, old_index: Int, new_index: Int) {
 fn Pairing.pair_as_moved(edit self, old_index: Int, new_index: Int) {
   was = @before[old_index]
   now = @after[new_index]
-  if was.role == now.role or not (was.is_surely_margin or now.is_surely_margin) {
+  are_both_heads = was.role.may_be_head() and now.role.may_be_head()
+  if are_both_heads or not (was.role.is_surely_head() or now.role.is_surely_head()) {
     @pair_if_free(old_index, new_index)
   }
 }
@@ -197,7 +154,7 @@ fn Pairing.pair_in_place(edit self, is_wanted: fn(BookLine) -> Bool) {
 
 // A running head or a page number belongs to its page, even if it now says something else.
 fn Pairing.pair_margins(edit self) {
-  @pair_by(line => if line.role is :margin {
+  @pair_by(line => if line.role.may_be_head() {
     some((line.place.page, line.line.baseline))
   } else {
     none

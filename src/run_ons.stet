@@ -98,6 +98,11 @@ fn text_pages(lines: [BookLine], words: [PlacedWord], reading: Reading) -> List<
 }
 
 fn Reading.is_text(self, line: BookLine) -> Bool {
-  is_head = if @with_lone_heads { line.is_recurring_head } else { line.is_head_or_number }
+  is_head = if @with_lone_heads {
+    line.role.is_recurring_head()
+  } else {
+    line.role.is_likely_head()
+  }
+
   not is_head and (@with_footnotes or line.role is not :footnote)
 }
