@@ -4,6 +4,8 @@ import ./layouts {
   Chapters, Depth, Furniture, Layout, Measure, PageCount, bound, font_and_letters, furnished,
   lines_of, page_count, typeset, with_small_type, with_titles,
 }
+import ./lines
+import ./phrases { Phrase }
 import ./report
 
 fn at(page: Int, line: Int) -> Place { Place { page, line } }

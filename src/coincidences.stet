@@ -63,16 +63,3 @@ fn swept_along(lines: [BookLine], words: [PlacedWord], repeated: Set<Int>) -> Li
   if with_partners.size == indexes.size { return [] }
   if with_partners.all(index => repeated.has(lines[index].shape_id)) { with_partners } else { [] }
 }
-
-// Returns the pages whose text is all in the book elsewhere too.
-pub fn repeated_pages(paired: Pairing) -> Set<Int> {
-  repeated = paired.repeated_shapes(_ => true)
-  var pages = Set<Int>()
-  for page in paired.after.chunks_by(line => line.place.page) {
-    if page.all(line => line.role.may_be_head() or repeated.has(line.shape_id)) {
-      pages.add(page[0].place.page)
-    }
-  }
-
-  pages
-}

@@ -1,9 +1,10 @@
 // Words the result of a comparison. Readers count pages, sheets and lines from 1.
 import printf
-import ./changes { Changes, Move, Phrase, WordChange }
+import ./changes { Changes, Move }
 import ./costs { Disturbance }
 import ./fonts { Face }
 import ./pairing { Place }
+import ./phrases { Phrase, WordChange }
 import ./sheets { Plan }
 
 // A longer phrase is quoted by its ends.
