@@ -1,8 +1,9 @@
 // Words the result of a comparison. Readers count pages, sheets and lines from 1.
 import printf
-import ./changes { Changes, Move }
+import ./changes { Changes }
 import ./costs { Disturbance }
 import ./fonts { Face }
+import ./movement { Move }
 import ./pairing { Place }
 import ./phrases { Phrase, WordChange }
 import ./sheets { Plan }
