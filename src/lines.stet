@@ -17,58 +17,33 @@ pub data Word { letters: List<Letter> }
 // How a line looks, wherever it's put. Each mark is measured from the line's left and baseline.
 pub type Shape = List<(Int, Int, Char, Frozen<Face>)>
 
-// Glyphs that have exactly the same y. `size` is that of the largest.
+// Glyphs that have exactly the same y, so no two rows of a page do. `size` is that of the largest.
 data Row { y: Int, size: Int, glyphs: [Glyph] }
 
+// Rows that are near each other, which make a line unless some of them are another's scripts.
+data Group { rows: [Row], main: Row }
+
 // Returns the lines from top to bottom. A mark that was placed twice is in them once.
+//
+// A line is a group of rows that are near each other, with its scripts: the smaller type that may
+// stand further off. A script leaves its own group. If it was the main row there, the rows that
+// aren't scripts themselves follow it.
 pub fn find(page: Page) -> List<Line> {
   var glyphs = page.sorted_by(glyph => glyph.mark)
   glyphs.dedup_by(glyph => glyph.mark)
-
   rows = glyphs.chunks_by(glyph => glyph.mark.y).map(row_of)
-  mains = with_scripts(rows, nearby_mains(rows))
-  indexes = List.filled_by(rows.size, at => at).sorted_by(at => mains[at])
-  indexes.chunks_by(at => mains[at]).map(line => line_of(line.map(at => rows[at])))
-}
+  groups = groups_of(rows)
+  scripts = scripts_among(rows, groups.map(group => group.main))
 
-// Groups the rows that are near each other. Returns, for each row, the main one of its group.
-fn nearby_mains(rows: [Row]) -> List<Int> {
-  var mains = List<Int>(), start = 0
-  while start < rows.size {
-    // A line's rows are measured from the one with the largest type, and then the most letters.
-    var main = rows[start], end = start + 1
-    while rows.get(end) is some(row) and is_on_same_line(main, row) {
-      if (row.size, row.glyphs.size) > (main.size, main.glyphs.size) { main = row }
-      end += 1
-    }
-
-    mains.grow_to(end, start + find_main(rows[start..end]))
-    start = end
-  }
-
-  mains
-}
-
-// Gives each line its scripts: smaller type that's at least half its size, and is off its baseline
-// by at most half its size. One that's midway between two lines is taken to be raised. Any other
-// row stays with the main one of its group, wherever that goes.
-fn with_scripts(rows: [Row], mains: [Int]) -> List<Int> {
-  var hosts = List.filled<Int?>(rows.size, none)
-  for host in Set.of(mains).keys().sorted_by(at => (-rows[at].size, -at)) {
-    if hosts[host] is not none { continue }
-    hosts[host] = host
-    Row { y, size, .. } = rows[host]
-    for step in [-1, 1] {
-      var at = host + step
-      while rows.get(at) is some(row) and 2 * (row.y - y).abs() <= size {
-        if mains[at] == at and row.size >= size { break }  // This is another line.
-        if hosts[at] is none and row.size < size <= 2 * row.size { hosts[at] = host }
-        at += step
-      }
+  var by_line = Map<Int, List<Row>>()
+  for group in groups {
+    line_y = scripts.get(group.main.y) else group.main.y
+    for row in group.rows {
+      by_line.get_or_insert(scripts.get(row.y) else line_y, []).push(row)
     }
   }
 
-  List.filled_by(rows.size, at => hosts[at] else hosts[mains[at]] else panic("a main has a host"))
+  by_line.keys().sorted().map(y => line_of(by_line[y]))
 }
 
 fn row_of(glyphs: [Glyph]) -> Row {
@@ -77,19 +52,68 @@ fn row_of(glyphs: [Glyph]) -> Row {
   Row { y: glyphs[0].mark.y, size, glyphs }
 }
 
-// Most superscripts and subscripts are off the baseline by less than their own size.
-fn is_on_same_line(above: Row, below: Row) -> Bool {
+fn groups_of(rows: [Row]) -> List<Group> {
+  var groups = List<Group>(), start = 0
+  while start < rows.size {
+    // The next row is measured from the largest so far, even a symbol, since that reaches furthest.
+    var largest = rows[start], end = start + 1
+    while rows.get(end) is some(row) and is_near(largest, row) {
+      if (row.size, row.glyphs.size) > (largest.size, largest.glyphs.size) { largest = row }
+      end += 1
+    }
+
+    groups.push(Group { rows: rows[start..end], main: main_row(rows[start..end]) })
+    start = end
+  }
+
+  groups
+}
+
+// They're nearer than three quarters of the smaller type's size.
+fn is_near(above: Row, below: Row) -> Bool {
   4 * (below.y - above.y) < 3 * min(above.size, below.size)
 }
 
-// A large symbol, such as a sum sign, often stands off the baseline. So text comes before size.
-fn find_main(rows: [Row]) -> Int {
-  rows.find_max_by(row => (row.has_text(), row.size, row.glyphs.size))
-    else panic("a line has a row")
+// The main row has the largest letters or digits. A large symbol, such as a sum sign, often stands
+// off the baseline, so text comes before size.
+fn main_row(rows: [Row]) -> Row {
+  rows.max_by(row => (row.has_text(), row.size, row.glyphs.size)) else panic("a line has a row")
 }
 
+// Maps the y of each script to the y of the main row that it belongs to. If it fits two, that's the
+// larger, or else the lower. A script has no scripts of its own.
+fn scripts_among(rows: [Row], mains: [Row]) -> Map<Int, Int> {
+  main_ys = Set.of(mains.map(main => main.y))
+  var scripts = Map<Int, Int>()
+  for main in mains.sorted_by(row => (-row.size, -row.y)) {
+    if scripts.has(main.y) { continue }
+    for row in rows_around(main, rows, main_ys) {
+      if is_script_size(row, main) and not scripts.has(row.y) { scripts[row.y] = main.y }
+    }
+  }
+
+  scripts
+}
+
+// It's smaller than the main row, but at least half its size.
+fn is_script_size(row: Row, main: Row) -> Bool { row.size < main.size <= 2 * row.size }
+
+// Returns the rows that stand where the main row's scripts could.
+fn rows_around(main: Row, rows: [Row], main_ys: Set<Int>) -> [Row] {
+  var start = rows.partition_point(row => row.y < main.y), end = start + 1
+  while rows.get(start - 1) is some(row) and is_in_reach(row, main, main_ys) { start -= 1 }
+  while rows.get(end) is some(row) and is_in_reach(row, main, main_ys) { end += 1 }
+  rows[start..end]
+}
+
+// It's off the main row by at most half that one's size, and isn't another main row as large.
+fn is_in_reach(row: Row, main: Row, main_ys: Set<Int>) -> Bool {
+  2 * (row.y - main.y).abs() <= main.size and not (row.size >= main.size and main_ys.has(row.y))
+}
+
+// Its main row may not be its group's, as when a symbol's scripts are the line's only letters.
 fn line_of(rows: [Row]) -> Line {
-  main = rows[find_main(rows)]
+  main = main_row(rows)
   var glyphs = List<Glyph>()
   for row in rows { glyphs.extend(row.glyphs) }
   glyphs.sort_by(glyph => glyph.mark.x)

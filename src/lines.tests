@@ -97,6 +97,10 @@ test "a script that's midway between two lines goes with the lower one" {
   expect lines.map(line => line.glyphs.size) == [1, 2]
 }
 
+test "a line's baseline is that of its letters, even if they're a symbol's scripts" {
+  expect lines_of_marks([('+', 20, 0), ('n', 10, 10)]).map(line => line.baseline) == [10]
+}
+
 test "a line with very many baselines is found quickly" {
   commands = select(0) + (put('a') + down(1)).repeat(100_000)
   found = find(resolve(font_table.read_table(font(0, "Huge", 1 << 30)), commands))
