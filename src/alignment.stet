@@ -2,29 +2,35 @@
 // the words that follow a long addition scattered through it. It also cuts corners once there are
 // many changes. So its answer is weighed against one that's built on the long runs that both share.
 import diff
+import ./order
 
-// A stretch of each list that has no match in the other. One of the two may be empty.
-pub data Gap { old_start: Int, old_end: Int, new_start: Int, new_end: Int }
+// A stretch of each list that has no match in the other, or none so far. One may be empty.
+pub data Mismatch { old_start: Int, old_end: Int, new_start: Int, new_end: Int }
 
 // The lengths of the runs that are looked for, from the surest down.
 const run_lengths: List<Int> = [32, 8, 3]
 
-// Each gap counts as this many changed words, since a word or two may match by chance.
-const gap_cost = 4
+// Each mismatch counts as this many changed words, since a word or two may match by chance.
+const mismatch_cost = 4
 
-// It takes this many more gaps to show that a diff with fewer changed words owes that to chance.
-const scattered_gaps = 10
+// It takes this many more mismatches to show that a diff owes its fewer changed words to chance.
+const scattered_mismatches = 10
 
-// Returns the gaps in order. The words between them are the same in both lists. If an addition or a
-// cut could stand in several places, it's put in the last that `is_preferred`.
-pub fn gaps<T: Key + Copy + Owned>(
+// Returns the mismatches in order. The words between them are the same in both lists. If an
+// addition or a cut could stand in several places, it's put in the last that `is_preferred`.
+pub fn mismatches<T: Key + Copy + Owned>(
   take before: List<T>,
   take after: List<T>,
-  is_preferred: fn(Gap) -> Bool,
-) -> List<Gap> {
+  is_preferred: fn(Mismatch) -> Bool,
+) -> List<Mismatch> {
   var ids = Map<T, Int>()
   texts = Texts { before: ids_of(before, edit ids), after: ids_of(after, edit ids) }
-  whole = Gap { old_start: 0, old_end: texts.before.size, new_start: 0, new_end: texts.after.size }
+  whole = Mismatch {
+    old_start: 0,
+    old_end: texts.before.size,
+    new_start: 0,
+    new_end: texts.after.size,
+  }
 
   plain = texts.diffed(whole)
   built = texts.between_runs(whole, run_lengths)
@@ -48,29 +54,32 @@ fn ids_of<T: Key + Copy + Owned>(take words: List<T>, edit ids: Map<T, Int>) -> 
   found
 }
 
-fn is_better(built: [Gap], plain: [Gap]) -> Bool {
+fn is_better(built: [Mismatch], plain: [Mismatch]) -> Bool {
   extra_words = word_count(built) - word_count(plain)
-  gaps_saved = plain.size - built.size
-  extra_words < gap_cost * gaps_saved and (extra_words <= 0 or gaps_saved >= scattered_gaps)
+  mismatches_saved = plain.size - built.size
+  extra_words < mismatch_cost * mismatches_saved
+    and (extra_words <= 0 or mismatches_saved >= scattered_mismatches)
 }
 
-fn word_count(found: [Gap]) -> Int { found.sum(gap => gap.old_size() + gap.new_size()) }
+fn word_count(found: [Mismatch]) -> Int {
+  found.sum(mismatch => mismatch.old_size() + mismatch.new_size())
+}
 
-fn Gap.old_size(self) -> Int { @old_end - @old_start }
-fn Gap.new_size(self) -> Int { @new_end - @new_start }
+fn Mismatch.old_size(self) -> Int { @old_end - @old_start }
+fn Mismatch.new_size(self) -> Int { @new_end - @new_start }
 
 // Words that are alike have the same number.
 data Texts { before: List<Int>, after: List<Int> }
 
-fn Texts.diffed(self, part: Gap) -> List<Gap> {
+fn Texts.diffed(self, part: Mismatch) -> List<Mismatch> {
   changes = diff.items(@before[part.old_start..part.old_end], @after[part.new_start..part.new_end])
-  var found = List<Gap>(), old_at = part.old_start, new_at = part.new_start
+  var found = List<Mismatch>(), old_at = part.old_start, new_at = part.new_start
   for run in changes.chunks_by(change => change is :same(_, _)) {
     (old_start, new_start) = (old_at, new_at)
     old_at += run.count(change => change is not :added(_))
     new_at += run.count(change => change is not :removed(_))
     if run[0] is not :same(_, _) {
-      found.push(Gap { old_start, old_end: old_at, new_start, new_end: new_at })
+      found.push(Mismatch { old_start, old_end: old_at, new_start, new_end: new_at })
     }
   }
 
@@ -78,23 +87,23 @@ fn Texts.diffed(self, part: Gap) -> List<Gap> {
 }
 
 // Matches the runs of the first length, and then looks for shorter ones in what's left.
-fn Texts.between_runs(self, part: Gap, lengths: [Int]) -> List<Gap> {
+fn Texts.between_runs(self, part: Mismatch, lengths: [Int]) -> List<Mismatch> {
   var rest = @trimmed(part)
   if rest.old_size() == 0 and rest.new_size() == 0 { return [] }
   if rest.old_size() == 0 or rest.new_size() == 0 { return [rest] }
   length = lengths.first() else return @diffed(rest)
 
-  var found = List<Gap>()
+  var found = List<Mismatch>()
   for (old_at, new_at) in @shared_runs(rest, length) {
     if old_at < rest.old_start or new_at < rest.new_start { continue }
-    found += @between_runs(Gap { ..rest, old_end: old_at, new_end: new_at }, lengths[1..])
-    rest = @past_matches(Gap { ..rest, old_start: old_at, new_start: new_at })
+    found += @between_runs(Mismatch { ..rest, old_end: old_at, new_end: new_at }, lengths[1..])
+    rest = @past_matches(Mismatch { ..rest, old_start: old_at, new_start: new_at })
   }
 
   found + @between_runs(rest, lengths[1..])
 }
 
-fn Texts.past_matches(self, part: Gap) -> Gap {
+fn Texts.past_matches(self, part: Mismatch) -> Mismatch {
   var rest = part
   while min(rest.old_size(), rest.new_size()) > 0
       and @before[rest.old_start] == @after[rest.new_start] {
@@ -105,7 +114,7 @@ fn Texts.past_matches(self, part: Gap) -> Gap {
   rest
 }
 
-fn Texts.trimmed(self, part: Gap) -> Gap {
+fn Texts.trimmed(self, part: Mismatch) -> Mismatch {
   var rest = @past_matches(part)
   while min(rest.old_size(), rest.new_size()) > 0
       and @before[rest.old_end - 1] == @after[rest.new_end - 1] {
@@ -117,7 +126,7 @@ fn Texts.trimmed(self, part: Gap) -> Gap {
 }
 
 // Returns where the runs start that each side has just once, as many as keep their order.
-fn Texts.shared_runs(self, part: Gap, length: Int) -> List<(Int, Int)> {
+fn Texts.shared_runs(self, part: Mismatch, length: Int) -> List<(Int, Int)> {
   old_runs = lone_runs(@before[part.old_start..part.old_end], length)
   var shared = List<(Int, Int)>()
   for hash, new_start in lone_runs(@after[part.new_start..part.new_end], length) {
@@ -127,9 +136,7 @@ fn Texts.shared_runs(self, part: Gap, length: Int) -> List<(Int, Int)> {
   }
 
   old_starts = shared.map(starts => starts.0)
-  diff.items(old_starts.sorted(), old_starts).filter_map(change => {
-    if change is :same(_, at) { some(shared[at]) } else { none }
-  })
+  order.longest_ascending(old_starts, allowed: old_starts).map(at => shared[at])
 }
 
 // Gives where each run starts, or none if it's there twice. A hash will do for a run, since its
@@ -147,17 +154,23 @@ fn lone_runs(words: [Int], length: Int) -> Map<u64, Int?> {
 
 // An addition that ends as the text before it does could as well begin earlier, and so on. It stays
 // between the old list's words `first` and `last`.
-fn Texts.settled(self, gap: Gap, first: Int, last: Int, is_preferred: fn(Gap) -> Bool) -> Gap {
-  if min(gap.old_size(), gap.new_size()) > 0 { return gap }
+fn Texts.settled(
+  self,
+  mismatch: Mismatch,
+  first: Int,
+  last: Int,
+  is_preferred: fn(Mismatch) -> Bool,
+) -> Mismatch {
+  if min(mismatch.old_size(), mismatch.new_size()) > 0 { return mismatch }
 
-  var slid = gap
+  var slid = mismatch
   while slid.old_end < last and @before[slid.old_start] == @after[slid.new_start] {
     slid = slid.moved(1)
   }
 
   while not is_preferred(slid) {
     if slid.old_start == first or @before[slid.old_end - 1] != @after[slid.new_end - 1] {
-      return gap
+      return mismatch
     }
 
     slid = slid.moved(-1)
@@ -166,8 +179,8 @@ fn Texts.settled(self, gap: Gap, first: Int, last: Int, is_preferred: fn(Gap) ->
   slid
 }
 
-fn Gap.moved(self, by: Int) -> Gap {
-  Gap {
+fn Mismatch.moved(self, by: Int) -> Mismatch {
+  Mismatch {
     old_start: @old_start + by,
     old_end: @old_end + by,
     new_start: @new_start + by,

@@ -2,6 +2,7 @@
 // fixed points. The unpaired lines between two of those are a passage, which has to be compared
 // word by word. Any running heads and page numbers among them are compared apart.
 import diff
+import ./order
 import ./pairing { BookLine, Pairing }
 
 // Indexes of a line in each edition. It's out of order if it passed other lines, or they passed it.
@@ -53,8 +54,9 @@ fn mark_out_of_order(edit pairs: List<LinePair>, pairing: Pairing) {
     if not is_across(unchanged, pair.old_index, pair.new_index) { candidates.push(pair.old_index) }
   }
 
-  for change in diff.items(candidates.sorted(), pairs.map(pair => pair.old_index)) {
-    if change is :added(at) { pairs[at].is_in_order = false }
+  for edit pair in pairs { pair.is_in_order = false }
+  for at in order.longest_ascending(pairs.map(pair => pair.old_index), allowed: candidates) {
+    pairs[at].is_in_order = true
   }
 }
 

@@ -20,7 +20,9 @@ pub fn find(paired: Pairing, edits: [Edit]) -> List<(Int, Int)> {
       reading = Reading { with_footnotes, with_lone_heads }
       before = edges_of(paired.before, edits, change => change.removed, reading)
       after = edges_of(paired.after, edits, change => change.added, reading)
-      breaks += breaks_within(before) + breaks_within(after) + gaps(paired, edits, reading)
+      breaks += breaks_within_edition(before)
+        + breaks_within_edition(after)
+        + breaks_between_editions(paired, edits, reading)
     }
   }
 
@@ -56,7 +58,7 @@ fn edges_of(
   found
 }
 
-fn breaks_within(edition: [Edges]) -> List<(Int, Int)> {
+fn breaks_within_edition(edition: [Edges]) -> List<(Int, Int)> {
   var breaks = List<(Int, Int)>()
   for at, edges in edition {
     if edges.ends_changed and edition.get(at + 1) is some(next) and next.begins_changed {
@@ -68,8 +70,8 @@ fn breaks_within(edition: [Edges]) -> List<(Int, Int)> {
 }
 
 // The words that went may all be on earlier pages than those that took their place, or on later
-// ones. Returns the pages on each side of every such gap.
-fn gaps(paired: Pairing, edits: [Edit], reading: Reading) -> List<(Int, Int)> {
+// ones. Returns the pages on each side of every such stretch.
+fn breaks_between_editions(paired: Pairing, edits: [Edit], reading: Reading) -> List<(Int, Int)> {
   var found = List<(Int, Int)>(), old_pages = List<Int>(), new_pages = List<Int>()
   for at, change in edits {
     old_pages += text_pages(paired.before, change.removed, reading)

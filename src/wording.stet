@@ -83,16 +83,20 @@ fn Comparison.add_matches(
   add_unmatched: fn(edit Comparison, Unmatched),
 ) {
   // A paragraph that's added may begin with the same word as the next. Its line breaks settle that.
-  gaps = alignment.gaps(before.map(token => token.key()), after.map(token => token.key()), gap => {
-    [gap.old_start, gap.old_end].all(at => is_between_lines(before, at))
-      and [gap.new_start, gap.new_end].all(at => is_between_lines(after, at))
-  })
+  mismatches = alignment.mismatches(
+    before.map(token => token.key()),
+    after.map(token => token.key()),
+    mismatch => {
+      [mismatch.old_start, mismatch.old_end].all(at => is_between_lines(before, at))
+        and [mismatch.new_start, mismatch.new_end].all(at => is_between_lines(after, at))
+    },
+  )
 
   var pending = Unmatched {}, old_at = 0, new_at = 0, next = 0
   while old_at < before.size or new_at < after.size {
-    if gaps.get(next) is some(gap) and gap.old_start == old_at {
-      pending.add(before[old_at..gap.old_end], after[new_at..gap.new_end])
-      (old_at, new_at, next) = (gap.old_end, gap.new_end, next + 1)
+    if mismatches.get(next) is some(mismatch) and mismatch.old_start == old_at {
+      pending.add(before[old_at..mismatch.old_end], after[new_at..mismatch.new_end])
+      (old_at, new_at, next) = (mismatch.old_end, mismatch.new_end, next + 1)
       continue
     }
 
@@ -222,12 +226,15 @@ fn Token.is_spelled_as(self, other: Token) -> Bool {
 }
 
 // What comes between a letter and the next in its token.
-type Gap = nothing | space | line_break
+type Separator = nothing | space | line_break
 
-data TokenLetter { letter: Letter, gap: Gap = :nothing, may_be_inserted: Bool = false }
+data TokenLetter { letter: Letter, separator: Separator = :nothing, may_be_inserted: Bool = false }
 
 fn TokenLetter.may_be(self, other: TokenLetter) -> Bool {
-  @letter == other.letter and (@gap == other.gap or @gap is :line_break or other.gap is :line_break)
+  @letter == other.letter
+    and (@separator == other.separator
+      or @separator is :line_break
+      or other.separator is :line_break)
 }
 
 fn Token.letters(self) -> List<TokenLetter> {
@@ -237,7 +244,7 @@ fn Token.letters(self) -> List<TokenLetter> {
     next = @parts.get(at + 1) else continue
     edit last = letters[letters.size - 1]
     ends_line = part.placed.ends_line
-    last.gap = if ends_line { :line_break } else { :space }
+    last.separator = if ends_line { :line_break } else { :space }
     last.may_be_inserted = ends_line and may_be_hyphenated(part.placed.word, next.placed.word)
   }
 
