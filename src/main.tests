@@ -113,10 +113,6 @@ test "a replacement sheet has its unchanged pages too, and is filled with blank 
   })
 }
 
-expect is_stream(each("/dev/stdout", "//dev/./stderr", "/dev/fd/1", "/dev/fd/2"), each(0, 9))
-expect is_stream("/dev/fd/3", 0) and not is_stream("/dev/fd/3", 9)
-expect not is_stream(each("dev/stdout", "/dev/shm/out", "/dev/../out", "/dev/fd/3/out"), 0)
-
 table Content | line: Str {
   blank       | ""
   plain       | "a"

@@ -1,12 +1,9 @@
 // Runs `compare --out`, to see what becomes of that file and of the ".old" file beside it.
-import file_details
-import io
 import unix { Metadata }
 import server/scenarios {
   CommandResult, check_all_or_nothing, check_concurrent, read_file, read_file_bytes, run_command,
   write_file,
 }
-import ./main { refusal, saved_replacements, with_editions, with_files }
 import ./typesetter { book }
 
 test "an edition is never overwritten, and a failed run saves nothing" with scenarios {
@@ -294,6 +291,10 @@ test "an --out that's a link has its copy beside it, unless it leads there" with
     expect io.read_text("loop") == "earlier"
   })
 }
+
+expect is_stream(each("/dev/stdout", "//dev/./stderr", "/dev/fd/1", "/dev/fd/2"), each(0, 9))
+expect is_stream("/dev/fd/3", 0) and not is_stream("/dev/fd/3", 9)
+expect not is_stream(each("dev/stdout", "/dev/shm/out", "/dev/../out", "/dev/fd/3/out"), 0)
 
 test "a run that stops early, or has no --out, touches neither file" with scenarios {
   with_files([("old", book("a")), ("new", book("b")), ("bad", [])], () => {
