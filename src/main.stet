@@ -5,15 +5,15 @@ import cli
 import file_details
 import io
 import system
-import ./changes
+import ./changes { Changes }
 import ./costs
-import ./edition
+import ./edition { Edition }
 import ./format
 import ./listing
 import ./redrawn
 import ./replacements
 import ./report
-import ./sheets { PagesPerSheet }
+import ./sheets { PagesPerSheet, Plan }
 
 // Finds which pages of a typeset book have changed, and which sheets have to be remade.
 type Command =
@@ -103,6 +103,22 @@ fn print(text: Str) {
   }
 }
 
+// What `compare` and `costs` both start from.
+data Editions { before: Edition, after: Edition, plan: Plan }
+
+fn read_editions(old_path: Path, new_path: Path, pages_per_sheet: PagesPerSheet) -> Editions {
+  before = read_with(old_path, edition.read)
+  after = read_with(new_path, edition.read)
+  plan = sheets.plan(before.pages, after.pages, pages_per_sheet)
+  Editions { before, after, plan }
+}
+
+fn Editions.find_changes(self) -> Changes {
+  changes.find(@before.pages, @after.pages, @plan.changed_pages)
+}
+
+fn Editions.warnings(self) -> Text { report.warnings(redrawn.find(@before.fonts, @after.fonts)) }
+
 fn compare(old_path: Path, new_path: Path, out: cli.File?, pages_per_sheet: PagesPerSheet) {
   // Only --out is saved, and only once it's known to be neither edition.
   claim before io.save(saved, _, _) {
@@ -132,32 +148,28 @@ fn compare(old_path: Path, new_path: Path, out: cli.File?, pages_per_sheet: Page
     out?.path() == saved.path() and first == old_path and second == new_path
   }
 
-  before = read_with(old_path, edition.read)
-  after = read_with(new_path, edition.read)
-  plan = sheets.plan(before.pages, after.pages, pages_per_sheet)
+  both = read_editions(old_path, new_path, pages_per_sheet)
 
   // The file is saved even if it has no sheets, so that one from an earlier run can't be mistaken
   // for this run's.
   if out is some(named) {
-    file = format.encode_replacements(replacements.gather(after.book, plan))
+    file = format.encode_replacements(replacements.gather(both.after.book, both.plan))
     save_out(named, file, old_path, new_path)
   }
 
-  details = report.details(plan, changes.find(before.pages, after.pages, plan.changed_pages))
-  summary = report.summary(plan, before.pages.size, after.pages.size)
-  print(details + summary + report.warnings(redrawn.find(before.fonts, after.fonts)))
+  details = report.details(both.plan, both.find_changes())
+  summary = report.summary(both.plan, both.before.pages.size, both.after.pages.size)
+  print(details + summary + both.warnings())
 }
 
 fn print_costs(old_path: Path, new_path: Path, pages_per_sheet: PagesPerSheet) {
-  before = read_with(old_path, edition.read)
-  after = read_with(new_path, edition.read)
-  plan = sheets.plan(before.pages, after.pages, pages_per_sheet)
-  changed = changes.find(before.pages, after.pages, plan.changed_pages)
-  found = costs.find(plan, changed.ties)
+  both = read_editions(old_path, new_path, pages_per_sheet)
+  changed = both.find_changes()
+  found = costs.find(both.plan, changed.ties)
 
   details = report.disturbances(found, changed)
-  summary = report.cost_summary(plan, before.pages.size, after.pages.size, found)
-  print(details + summary + report.warnings(redrawn.find(before.fonts, after.fonts)))
+  summary = report.cost_summary(both.plan, both.before.pages.size, both.after.pages.size, found)
+  print(details + summary + both.warnings())
 }
 
 fn run(command: Command) {
