@@ -18,24 +18,26 @@ type Support =
   | recurring_line  // some line on that baseline recurs in this edition
   | other_edition   // that has the margin too, or has nothing on the line's page
 
-// It's in a margin. That's enough for pairing lines and following the paired ones, since a wrong
-// guess there hides no changed word.
+// It's in a margin. That's enough to pair lines, and for flow.stet to let text pass a paired one,
+// since the words of partners are still compared.
 pub fn Role.may_be_head(self) -> Bool { self is :head(_) }
 
-// It's in a margin that has some support. That's enough to tell its changes on its own page, and to
-// keep it from tying pages together, since a wrong guess only splits a quotation or a disturbance.
+// It's in a margin that has some support. That's enough for phrases.stet to tell its changes on its
+// own page, and for ties.stet to let it join no pages, since a wrong guess only splits a quotation
+// or a disturbance.
 pub fn Role.is_likely_head(self) -> Bool {
   self is :head(evidence) and evidence.margin is not :nothing
 }
 
-// It's a likely head that the other edition bears out. Only such a line is kept from being compared
-// with the body, since a wrong guess reports text that only moved as removed and added.
+// It's a likely head that the other edition bears out. pairing.stet and flow.stet only keep such a
+// line apart from the body, since a wrong guess reports text that only moved as removed and added.
 pub fn Role.is_surely_head(self) -> Bool {
   self is :head(evidence) and evidence.margin is :other_edition
 }
 
 // It's a likely head that recurs itself, as a page's own title doesn't, however sure its margin is.
-// `costs` only leaves out the words of such a line, since a wrong guess hides a correction.
+// `costs` only leaves out the words of such a line, since a wrong guess hides a correction. A
+// likely head that doesn't recur may be either, so run_ons.stet tries it both ways.
 pub fn Role.is_recurring_head(self) -> Bool {
   @is_likely_head() and self is :head(evidence) and evidence.recurs
 }

@@ -252,12 +252,13 @@ test "other commands and font numbers change no page, but a move of one unit doe
 }
 
 test "a line spills past a footnote, a page number and a head" with scenarios {
+  note = "_1 _see _the _manual"
   before = [
-    "Pumps;;open the main valve;start the pump motor;watch the oil gauge;_1 _see _the _manual;;1",
+    "Pumps;;open the main valve;start the pump motor;watch the oil gauge;{note};;1",
     "Pumps;;note the water flow;stop it at noon;;;;2",
   ].join("|")
   after = [
-    "Pumps;;wear your thick gloves;open the main valve;start the pump motor;_1 _see _the _manual;;1",
+    "Pumps;;wear your thick gloves;open the main valve;start the pump motor;{note};;1",
     "Pumps;;watch the oil gauge;note the water flow;stop it at noon;;;2",
   ].join("|")
   with_editions(before, after, () => {
